@@ -1,0 +1,82 @@
+// Reads one student's old deck, which is a CSV file with a row for each card.
+import csv
+import time { Date }
+import unicode
+import ./words { Word }
+
+pub type Skill = listening | reading | recall
+pub type Days = Int where it >= 0
+
+pub data Card {
+  word: Word,
+  spelling: Text,  // With the capitals that the student typed.
+  skill: Skill,
+  earned_days: Days,
+  due: Date?,  // This is none if the card was never studied.
+  hint: Text,  // This is empty if the card has none.
+}
+
+pub data Deck { cards: List<Card>, ignored_columns: List<Text> }
+
+// Why a deck was refused, in words for the person who has to mend it.
+pub data InvalidDeck { message: Text }
+
+// A deck needs `hint` even if it has no hints, or a misnamed column would lose them unreported.
+const columns: List<Text> = ["word", "meaning", "skill", "interval_days", "due", "hint"]
+
+pub fn parse(bytes: [u8]) -> Deck {
+  text = bytes.utf8()
+    else fail InvalidDeck { message: "it isn't UTF-8; in Excel, save it as \"CSV UTF-8\"" }
+  parse_rows(text) catch csv.ParseError(problem) {
+    fail InvalidDeck { message: "line {problem.line}: {problem.kind.message()}" }
+  }
+}
+
+fn parse_rows(text: Str) -> Deck {
+  var reader = csv.named_reader(text, ',')
+  reader.rename_columns(name => name.trim().lower_ascii())
+  missing = columns.filter(name => not reader.names.has(name))
+  if not missing.is_empty() {
+    fail InvalidDeck { message: "the first row lacks these columns: {missing.join(", ")}" }
+  }
+
+  var cards = List<Card>()
+  while reader.next() {
+    // A spreadsheet saves a row that was cleared as a line of commas.
+    if reader.row.all(cell => cell.is_blank()) { continue }
+    cards.push(parse_card(reader))
+  }
+
+  Deck { cards, ignored_columns: reader.names.filter(name => name != "" and not columns.has(name)) }
+}
+
+fn parse_card(row: csv.Reader) -> Card {
+  spelling = words.tidy(cell(row, "word"))
+  word = Word(spelling, cell(row, "meaning"))
+  if spelling.is_empty() { fail invalid_row(row, "word can't be blank") }
+  if word.meaning.is_empty() { fail invalid_row(row, "meaning can't be blank") }
+
+  skill = Skill.from_name(cell(row, "skill").lower_ascii())
+    else fail invalid_row(row, "skill must be listening, reading or recall")
+  earned_days = parse_days(cell(row, "interval_days"))
+    else fail invalid_row(row, "interval_days must be a whole number, 0 or more")
+
+  due_text = cell(row, "due")
+  due = Date.parse(due_text)
+  is_unstudied = due_text.is_empty() and earned_days == 0
+  if due is none and not is_unstudied {
+    fail invalid_row(row, "due must be a date such as 2027-03-02, or blank if interval_days is 0")
+  }
+
+  Card { word, spelling, skill, earned_days, due, hint: cell(row, "hint") }
+}
+
+fn parse_days(text: Str) -> Days? { Days.of(try text.to_int()) }
+
+fn cell(row: csv.Reader, column: Str) -> Text {
+  unicode.trim(row.get(column) else panic("the deck's columns have been checked"))
+}
+
+fn invalid_row(row: csv.Reader, problem: Str) -> InvalidDeck {
+  InvalidDeck { message: "line {row.line}: {problem}" }
+}

@@ -1,0 +1,65 @@
+const header = "word,meaning,skill,interval_days,due,hint\n"
+
+fn refusal(deck: [u8]) -> Text {
+  _ = parse(deck) catch e { return e.message }
+  "accepted"
+}
+
+test "reads a deck as a spreadsheet saves it" {
+  deck = parse(
+    "\u{feff}Hint,Word, Meaning ,Ease,Skill,Due,Interval_Days,,\r\n"
+      + "\"money,\nnot river\",Bank ,은행,2.5,Recall,2027-03-02, 12,,\r\n"
+      + ",,,,,,,,\r\n"
+      + " ,bank,둑,,listening,,0,,\r\n"
+  )
+
+  expect deck.ignored_columns == ["ease"]
+  expect deck.cards == [
+    Card {
+      word: Word("bank", "은행"),
+      spelling: "Bank",
+      skill: :recall,
+      earned_days: 12,
+      due: Date.of(2027, 3, 2),
+      hint: "money,\nnot river",
+    },
+    Card {
+      word: Word("bank", "둑"),
+      spelling: "bank",
+      skill: :listening,
+      earned_days: 0,
+      due: none,
+      hint: "",
+    },
+  ]
+}
+
+test "a deck may have no cards" { expect parse(header).cards.is_empty() }
+
+test "a bad row is refused with its line" {
+  expect refusal(header + "\u{200b},뜻,recall,1,2027-03-02,") == "line 2: word can't be blank"
+  expect refusal(header + "\na, ,recall,1,2027-03-02,") == "line 3: meaning can't be blank"
+  expect refusal(header + "a,뜻,writing,1,2027-03-02,")
+    == "line 2: skill must be listening, reading or recall"
+  expect refusal(header + "a,뜻,recall,{each("", "-1", "2.5", "9223372036854775808")},2027-03-02,")
+    == "line 2: interval_days must be a whole number, 0 or more"
+  expect refusal(header + "a,뜻,recall,{each("1,", "0,soon", "1,2027-02-29")},")
+    == "line 2: due must be a date such as 2027-03-02, or blank if interval_days is 0"
+}
+
+test "a hint with an unquoted comma is refused, and not cut short" {
+  expect refusal(header + "a,뜻,recall,1,2027-03-02,one, two")
+    == "line 2: a row has a different number of cells than the header"
+}
+
+test "a deck with a missing column is refused" {
+  expect refusal("word,meaning,skill,interval,due,hints\n")
+    == "the first row lacks these columns: interval_days, hint"
+  expect refusal("")
+    == "the first row lacks these columns: word, meaning, skill, interval_days, due, hint"
+}
+
+test "a deck in Korean Windows's own encoding is refused" {
+  expect refusal(concat([header, "pear,", [0xb9, 0xe8], ",recall,0,,"]))
+    == "it isn't UTF-8; in Excel, save it as \"CSV UTF-8\""
+}
