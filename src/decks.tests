@@ -1,4 +1,4 @@
-const header = "word,meaning,skill,interval_days,due,hint\n"
+import ./samples { header }
 
 fn refusal(deck: [u8]) -> Text {
   _ = parse(deck) catch e { return e.message }

@@ -1,0 +1,10 @@
+// Short ways for tests to write their inputs.
+import time { Date }
+import ./decks { Card }
+
+pub const header = "word,meaning,skill,interval_days,due,hint\n"
+
+pub fn date(text: Str) -> Date { Date.parse(text) else panic("that's a date") }
+
+// Each row is a line of an old deck.
+pub fn cards(rows: [Str]) -> List<Card> { decks.parse(header + rows.join("\n")).cards }

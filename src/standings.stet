@@ -1,0 +1,56 @@
+// Merges a student's separate cards for a word into one standing.
+import time { Date }
+import ./decks { Card, Days, Skill }
+import ./words { Word }
+
+pub data Standing {
+  weakest_days: Days,
+  earliest_due: Date?,  // This is none if no card for the word was ever studied.
+  missing_skills: List<Skill>,
+}
+
+pub fn merge(cards: [Card]) -> Map<Word, Standing> {
+  // Every card counts, even a second one for the same skill.
+  claim every card in cards {
+    result.get(card.word) is some(standing) and standing.covers(card)
+  }
+
+  // A standing is no lower than it has to be.
+  claim every word, standing in result {
+    any card in cards {
+      card.word == word and card.earned_days == standing.weakest_days
+    }
+  }
+
+  var standings = Map<Word, Standing>()
+  for card in cards {
+    edit standing = standings.get_or_insert(card.word, Standing {
+      weakest_days: card.earned_days,
+      earliest_due: none,
+      missing_skills: Skill.all,
+    })
+
+    standing.weakest_days = min(standing.weakest_days, card.earned_days)
+    standing.missing_skills.retain(skill => skill != card.skill)
+    if card.due is some(due) {
+      standing.earliest_due = min(standing.earliest_due else due, due)
+    }
+  }
+
+  standings
+}
+
+pub spec fn Standing.covers(self, card: Card) -> Bool {
+  @weakest_days <= card.earned_days
+    and if card.due is some(due) { @earliest_due is some(earliest) and earliest <= due }
+}
+
+// Returns the day on which the word would be reviewed if nothing put it off. That's when its first
+// card falls due, but a mistyped year can't hide it for longer than its weakest card earned.
+pub fn Standing.wanted_day(self, start: Date) -> Date {
+  claim if @earliest_due is some(due) { result <= due }
+  claim time.days_between(start, result) <= @weakest_days
+
+  due = @earliest_due else return start
+  if start.plus_days(@weakest_days) is some(latest) { min(due, latest) } else { due }
+}
