@@ -1,0 +1,58 @@
+// Books one student's reviews, so that no day gets more than the daily limit.
+import time { Date }
+
+pub type DailyLimit = Int where it >= 1, "must be at least 1"
+
+pub type Calendar {
+  pub readonly limit: DailyLimit,
+  booked: Map<Date, Int> = Map(),
+  // Shortcuts over runs of full days. Without them, a long backlog would take quadratic time.
+  full_until: Map<Date, Date> = Map(),
+}
+  claim every day: Date { 0 <= @count(day) <= @limit }
+  claim every from, until in @full_until { from < until and @is_full(from, until) }
+
+// Every day up to the last that a Date can hold, 9999-12-31, is full.
+pub data OutOfDays {}
+
+pub fn Calendar.new(limit: DailyLimit) -> Calendar {
+  claim result.limit == limit and every day: Date { result.count(day) == 0 }
+
+  Calendar { limit }
+}
+
+pub fn Calendar.count(self, day: Date) -> Int { @booked.get(day) else 0 }
+
+// Whether every day from `from` up to the day before `until` is full.
+pub spec fn Calendar.is_full(self, from: Date, until: Date) -> Bool {
+  every day: Date {
+    if from <= day < until { @count(day) == @limit }
+  }
+}
+
+// Books a review on the first day with room, from `wanted` on, and returns that day.
+pub fn Calendar.book(edit self, wanted: Date) -> Date {
+  claim @limit == old @limit
+  claim if succeeds { wanted <= result and (old self).is_full(wanted, result) }
+  claim if succeeds {
+    every day: Date { @count(day) == (old self).count(day) + Int(day == result) }
+  }
+
+  var day = wanted, passed = List<Date>()
+  while @count(day) == @limit {
+    invariant wanted <= day and @is_full(wanted, day)
+    invariant every full_day in passed { wanted <= full_day < day }
+
+    passed.push(day)
+    day = @full_until.get(day) else day.plus_days(1) else fail OutOfDays {}
+  }
+
+  for full_day in passed {
+    invariant every from, until in @full_until { from < until and @is_full(from, until) }
+
+    @full_until[full_day] = day
+  }
+
+  @booked[day] = @count(day) + 1
+  day
+}
