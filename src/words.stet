@@ -4,6 +4,8 @@ import unicode
 // One meaning of one spelling. Two cards are for the same word exactly when their Words are equal.
 pub data Word { spelling_key: Text, meaning: Text }
 
+pub Word is Ordered
+
 // Case is ignored in the spelling but not in the meaning, where it can be all that tells "Turkey"
 // from "turkey". Phones type an apostrophe as ’.
 pub fn Word.new(spelling: Str, meaning: Str) -> Word {

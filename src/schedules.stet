@@ -1,0 +1,106 @@
+// Gives each of a student's words a box and a first review in the class app.
+import time { Date }
+import ./boxes { Boxes }
+import ./calendars { Calendar, DailyLimit }
+import ./decks { Card, Skill }
+import ./standings { Standing }
+import ./words { Word }
+
+pub data Policy { boxes: Boxes, start: Date, daily_limit: DailyLimit }
+
+pub data Review {
+  word: Word,
+  box: Size,     // This counts from 0.
+  wanted: Date,  // The day that it would have had if nothing put it off.
+  due: Date,
+  missing_skills: List<Skill>,
+}
+
+pub fn schedule(cards: [Card], policy: Policy) -> List<Review> {
+  // Each word arrives exactly once.
+  claim if succeeds {
+    every card in cards { result.count(review => review.word == card.word) == 1 }
+  }
+
+  claim if succeeds {
+    every review in result { review.has_earned_box(cards, policy.boxes) }
+  }
+
+  claim if succeeds {
+    every day: Date { load(result, day) <= policy.daily_limit }
+  }
+
+  // No review is in the past, and none is put off past a day that has room for it.
+  claim if succeeds {
+    every review in result {
+      max(review.wanted, policy.start) <= review.due and every day: Date {
+        if max(review.wanted, policy.start) <= day < review.due {
+          load(result, day) == policy.daily_limit
+        }
+      }
+    }
+  }
+
+  claim if succeeds {
+    every review in result { review.is_wanted_in_time(cards) }
+  }
+
+  var queue = standings.merge(cards).entry_list()
+  queue.sort_by(entry => priority(entry.key, entry.value, policy.start))
+
+  var calendar = Calendar(policy.daily_limit), reviews = List<Review>()
+  for at, entry in queue {
+    invariant calendar.limit == policy.daily_limit
+    invariant every day: Date { load(reviews, day) == calendar.count(day) }
+    invariant every word: Word {
+      reviews.count(review => review.word == word) == queue[..at].count(done => done.key == word)
+    }
+
+    invariant every review in reviews { review.has_earned_box(cards, policy.boxes) }
+    invariant every review in reviews { review.is_wanted_in_time(cards) }
+    invariant every review in reviews {
+      max(review.wanted, policy.start) <= review.due
+        and calendar.is_full(max(review.wanted, policy.start), review.due)
+    }
+
+    wanted = entry.value.wanted_day(policy.start)
+    reviews.push(Review {
+      word: entry.key,
+      box: policy.boxes.earned_box(entry.value.weakest_days),
+      wanted,
+      due: calendar.book(max(wanted, policy.start)),
+      missing_skills: entry.value.missing_skills,
+    })
+  }
+
+  reviews
+}
+
+// Words with a lower key choose their day first. A delay harms a weak word most, but a word that
+// was never studied has nothing to forget.
+fn priority(word: Word, standing: Standing, start: Date) -> (Bool, Int, Date, Word) {
+  (standing.earliest_due is none, standing.weakest_days, standing.wanted_day(start), word)
+}
+
+spec fn load(reviews: [Review], day: Date) -> Int { reviews.count(review => review.due == day) }
+
+// Each of the word's cards has earned its box, unless that's the first, and one of them has earned
+// no higher box.
+spec fn Review.has_earned_box(self, cards: [Card], boxes: Boxes) -> Bool {
+  @box < boxes.intervals.size
+    and every card in cards {
+      if card.word == @word { @box == 0 or boxes.intervals[@box] <= card.earned_days }
+    }
+    and any card in cards {
+      card.word == @word and every higher in @box + 1..boxes.intervals.size {
+        boxes.intervals[higher] > card.earned_days
+      }
+    }
+}
+
+// None of the word's cards was due before the day that it's wanted.
+spec fn Review.is_wanted_in_time(self, cards: [Card]) -> Bool {
+  every card in cards {
+    if card.word == @word and card.due is some(due) { @wanted <= due }
+  }
+}
