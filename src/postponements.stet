@@ -1,0 +1,21 @@
+// Lists the reviews that come later than they would have in the old deck.
+import time { Date }
+import ./schedules { Review }
+
+pub type Reason = overdue | daily_limit | overdue_and_daily_limit
+pub data Postponement { review: Review, reason: Reason }
+
+pub fn list(reviews: [Review], start: Date) -> List<Postponement> {
+  claim every review in reviews {
+    result.any(listed => listed.review == review) == (review.due > review.wanted)
+  }
+
+  reviews
+    .filter(review => review.due > review.wanted)
+    .map(review => Postponement { review, reason: reason_for(review, start) })
+}
+
+fn reason_for(review: Review, start: Date) -> Reason {
+  if review.wanted >= start { return :daily_limit }
+  if review.due == start { :overdue } else { :overdue_and_daily_limit }
+}
