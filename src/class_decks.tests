@@ -1,0 +1,27 @@
+import ./samples { cards }
+
+fn deck(rows: [Str]) -> Deck { Deck { cards: cards(rows), ignored_columns: [] } }
+
+fn outline(class_deck: ClassDeck) -> List<Text> {
+  class_deck.entries.map(
+    (word, entry) => "{entry.id} {entry.spelling} {word.meaning} {entry.student_count}"
+  )
+}
+
+test "students share a word, but meanings don't" {
+  class_deck = ClassDeck([
+    deck(["pear,배,recall,0,,", "bank,은행,recall,0,,", "bank,은행,reading,0,,"]),
+    deck([]),
+    deck(["bank,은행,recall,0,,", "ship,배,recall,0,,", "bank,둑,recall,0,,"]),
+  ])
+
+  expect outline(class_deck) == ["1 bank 둑 1", "2 bank 은행 2", "3 pear 배 1", "4 ship 배 1"]
+  expect class_deck.count_shared_spellings() == 1
+}
+
+test "a word is spelled as on most cards, and in lower case if that's a tie" {
+  expect outline(ClassDeck([
+    deck(["busan,부산,recall,0,,", "Apple,사과,recall,0,,"]),
+    deck(["Busan,부산,recall,0,,", "Busan,부산,reading,0,,", "apple,사과,recall,0,,"]),
+  ])) == ["1 apple 사과 2", "2 Busan 부산 2"]
+}
