@@ -1,0 +1,34 @@
+// Everything that the import works out for one student.
+import ./decks { Card }
+import ./hints { LostHint }
+import ./postponements { Postponement }
+import ./schedules { Policy, Review }
+
+// Each list is in the class deck's order.
+pub data Student {
+  name: Text,
+  reviews: List<Review>,
+  postponements: List<Postponement>,
+  lost_hints: List<LostHint>,
+}
+
+pub fn Student.new(name: Str, cards: [Card], policy: Policy) -> Student {
+  // Whichever card comes up later than it used to, its word is on the list.
+  claim if succeeds {
+    every card in cards {
+      every review in result.reviews {
+        if review.word == card.word and card.due is some(was_due) and was_due < review.due {
+          result.postponements.any(listed => listed.review == review)
+        }
+      }
+    }
+  }
+
+  reviews = schedules.schedule(cards, policy).sorted_by(review => review.word)
+  Student {
+    name,
+    reviews,
+    postponements: postponements.list(reviews, policy.start),
+    lost_hints: hints.collect(cards).sorted_by(lost => lost.word),
+  }
+}
