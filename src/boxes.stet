@@ -7,6 +7,15 @@ pub type Boxes { pub readonly intervals: List<Int> }
     every earlier in 0..later { @intervals[earlier] < @intervals[later] }
   }
 
+pub Boxes is Shown {
+  fn text(self) -> Text { @intervals.map(days => "{days}").join(",") }
+}
+
+pub Boxes is FromText {
+  misfit = "must be days that rise from at least 1, such as 1,3,7"
+  fn read(text: Str) -> Boxes? { Boxes.parse(text) }
+}
+
 // Reads a list such as "1,3,7". Returns none unless it has whole days that rise from at least 1.
 pub fn Boxes.parse(text: Str) -> Boxes? {
   var intervals = List<Int>()
