@@ -63,3 +63,11 @@ test "a deck in Korean Windows's own encoding is refused" {
   expect refusal(concat([header, "pear,", [0xb9, 0xe8], ",recall,0,,"]))
     == "it isn't UTF-8; in Excel, save it as \"CSV UTF-8\""
 }
+
+test "a damaged deck is read or refused, without a panic" (position: u16, new_byte: u8?) {
+  var deck =
+    concat([header, "bank,은행,recall,12,2027-03-02,\"a \"\"b\"\",\nc\"\r\npear,배,reading,0,,"])
+  index = Int(position) % deck.size
+  if new_byte is some(byte) { deck[index] = byte } else { deck.truncate(index) }
+  expect not refusal(deck).is_empty()
+}

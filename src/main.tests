@@ -1,5 +1,7 @@
 // These tests run the real main on a simulated machine.
-import server/scenarios { CommandResult, read_file, run_command, write_file }
+import server/scenarios {
+  CommandResult, check_all_or_nothing, check_concurrent, read_file, run_command, write_file,
+}
 import ./samples { header }
 
 const minji: [u8] = embed "../sample/민지.csv"
@@ -99,4 +101,18 @@ test "earlier results are never replaced" with scenarios {
     expect run_command("decks --out out {limits}") == refusal(3, "out: it already exists")
     expect read_file("out/deck.csv") == "earlier"
   })
+}
+
+test "whatever fails, the results appear all together or not at all" with scenarios {
+  with_sample(() => check_all_or_nothing("decks --out out {limits}"))
+}
+
+test "two imports into one folder never mix their files" with scenarios {
+  with_sample(
+    () => check_concurrent(
+      "decks --out out {limits}",
+      "decks --out out --start 2027-04-01 --daily-limit 1 --boxes 2,20",
+      busy: ["in progress"],
+    )
+  )
 }
