@@ -16,7 +16,10 @@ pub data Card {
   hint: Text,  // This is empty if the card has none.
 }
 
-pub data Deck { cards: List<Card>, ignored_columns: List<Text> }
+pub data Deck {
+  cards: List<Card>,
+  ignored_columns: List<Text>,  // Only those that hold something.
+}
 
 // Why a deck was refused, in words for the person who has to mend it.
 pub data InvalidDeck { message: Text }
@@ -40,14 +43,18 @@ fn parse_rows(text: Str) -> Deck {
     fail InvalidDeck { message: "the first row lacks these columns: {missing.join(", ")}" }
   }
 
-  var cards = List<Card>()
+  var cards = List<Card>(), ignored_columns = Set<Text>()
   while reader.next() {
     // A spreadsheet saves a row that was cleared as a line of commas.
     if reader.row.all(cell => cell.is_blank()) { continue }
     cards.push(parse_card(reader))
+    for at, name in reader.names {
+      if columns.has(name) or reader.row[at].is_blank() { continue }
+      ignored_columns.add(if name.is_empty() { "unnamed" } else { name })
+    }
   }
 
-  Deck { cards, ignored_columns: reader.names.filter(name => name != "" and not columns.has(name)) }
+  Deck { cards, ignored_columns: ignored_columns.keys() }
 }
 
 fn parse_card(row: csv.Reader) -> Card {

@@ -34,6 +34,11 @@ test "reads a deck as a spreadsheet saves it" {
   ]
 }
 
+test "a note in a column with no name is noticed, and an empty column isn't" {
+  deck = parse("tags,," + header + ",ask the teacher,pear,배,recall,0,,")
+  expect deck.ignored_columns == ["unnamed"]
+}
+
 test "a deck may have no cards" { expect parse(header).cards.is_empty() }
 
 test "a bad row is refused with its line" {

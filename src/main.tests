@@ -52,8 +52,8 @@ test "imports the sample decks" with scenarios {
 
 test "the summary names the columns that were ignored" with scenarios {
   with_sample(() => {
-    write_file("decks/a.csv", "ease,memo," + header)
-    write_file("decks/b.csv", "Memo," + header)
+    write_file("decks/a.csv", "ease,memo," + header + "2.5,fruit,pear,배,recall,0,,")
+    write_file("decks/b.csv", "Memo," + header + "boat,ship,배,recall,0,,")
     expect run_command("decks --out out {limits}").stdout
       .ends_with("\nIgnored columns: ease, memo\n")
   })
