@@ -13,6 +13,14 @@ pub data Student {
 }
 
 pub fn Student.new(name: Str, cards: [Card], policy: Policy) -> Student {
+  // No word or hint is left behind.
+  claim if succeeds {
+    every card in cards {
+      result.reviews.count(review => review.word == card.word) == 1
+        and (card.hint.is_empty() or result.lost_hints.any(lost => lost.is_from(card)))
+    }
+  }
+
   // Whichever card comes up later than it used to, its word is on the list.
   claim if succeeds {
     every card in cards {
