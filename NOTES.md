@@ -24,3 +24,26 @@
 5. Every review that's put off is listed, and none is put off past a day that had room for it.
 6. Every personal hint that I lose is in the report.
 7. The old decks are never changed, and the new files appear all together or not at all.
+
+## Other rules
+- Two cards are for the same word if their spellings and meanings match. Extra spaces, invisible
+  pasted characters and Unicode forms never count. Case and the shape of an apostrophe count only in
+  the meaning.
+- The class deck spells a word as most cards do, and prefers lower case in a tie.
+- Word ids follow the deck's sorted order, so they can change if the decks do.
+- If a student has two cards for one skill of a word, both count.
+- A word's first review is wanted on the earliest date of its cards, but no further after the start
+  than its weakest card earned. So a word with a card that was never studied is wanted by the start.
+- On a full day, studied words go before never-studied ones. Then comes the shorter earned interval,
+  then the earlier date, and then the deck's order.
+- Every day of the week takes reviews, and no review is brought forward to fill a quiet day.
+- An overdue word that moves to the start counts as postponed. So does a never-studied word that
+  doesn't fit on the first day.
+- A hint that's on several cards of a word is reported once, with their skills.
+- One bad file stops the whole import, and the first mistake in each file is reported. A file that
+  isn't `.csv` is a mistake unless it's hidden, and so are two files whose names differ only in case.
+  A folder with no decks is refused, but a deck with no cards is fine.
+- Headings and skills may be in any case, and blank rows are skipped. Other columns are ignored, and
+  the summary names those that hold something.
+- An import is refused if its reviews would run past 9999-12-31.
+- Only the user who ran the command can read the results, since they hold students' personal hints.
