@@ -42,7 +42,8 @@
 - A hint that's on several cards of a word is reported once, with their skills.
 - One bad file stops the whole import, and the first mistake in each file is reported. A file that
   isn't `.csv` is a mistake unless it's hidden, and so are two files whose names differ only in case.
-  A folder with no decks is refused, but a deck with no cards is fine.
+  A file name that isn't UTF-8 is refused. So is a folder with no decks, but a deck with no cards is
+  fine.
 - Headings and skills may be in any case, and blank rows are skipped. Other columns are ignored, and
   the summary names those that hold something.
 - An import is refused if its reviews would run past 9999-12-31.

@@ -17,6 +17,13 @@ pub fn read_decks(folder: Path) -> List<StudentDeck> {
   var found = List<StudentDeck>(), problems = List<Text>(), file_by_student = Map<Text, Text>()
   for file in io.list_names(folder) {
     if file.starts_with(".") { continue }
+
+    // Unzipping an archive from Korean Windows can leave such names.
+    if system.raw_name_bytes(file).utf8() is none {
+      problems.push("{file}: its name isn't UTF-8; rename it")
+      continue
+    }
+
     student = student_name(file) else {
       problems.push("{file}: a deck must be a file named STUDENT.csv")
       continue

@@ -34,6 +34,14 @@ test "every file that can't be imported is reported" {
   }
 }
 
+test "a file name in another encoding is refused, and doesn't become a garbled student" {
+  file = system.decode_file_name(concat([[0xb9, 0xe8], ".csv"]))
+  put(file, header)
+  expect read_decks("decks") fails InvalidFiles {
+    problems: ["{file}: its name isn't UTF-8; rename it"],
+  }
+}
+
 test "a saved folder is never replaced" {
   save_new("out", [("a.csv", "first")])
   expect save_new("out", [("a.csv", "second")]) fails error.Error { code: "exists", .. }
