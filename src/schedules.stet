@@ -26,19 +26,9 @@ pub fn schedule(cards: [Card], policy: Policy) -> List<Review> {
     every review in result { review.has_earned_box(cards, policy.boxes) }
   }
 
+  claim if succeeds { is_within_limit(result, policy.daily_limit) }
   claim if succeeds {
-    every day: Date { load(result, day) <= policy.daily_limit }
-  }
-
-  // No review is in the past, and none is put off past a day that has room for it.
-  claim if succeeds {
-    every review in result {
-      max(review.wanted, policy.start) <= review.due and every day: Date {
-        if max(review.wanted, policy.start) <= day < review.due {
-          load(result, day) == policy.daily_limit
-        }
-      }
-    }
+    every review in result { review.is_on_first_free_day(result, policy) }
   }
 
   claim if succeeds {
@@ -84,9 +74,21 @@ fn priority(word: Word, standing: Standing, start: Date) -> (Bool, Int, Date, Wo
 
 spec fn load(reviews: [Review], day: Date) -> Int { reviews.count(review => review.due == day) }
 
+pub spec fn is_within_limit(reviews: [Review], limit: Int) -> Bool {
+  every day: Date { load(reviews, day) <= limit }
+}
+
+// The review is neither early nor in the past, and it isn't put off past a day that has room for
+// it.
+pub spec fn Review.is_on_first_free_day(self, reviews: [Review], policy: Policy) -> Bool {
+  max(@wanted, policy.start) <= @due and every day: Date {
+    if max(@wanted, policy.start) <= day < @due { load(reviews, day) == policy.daily_limit }
+  }
+}
+
 // Each of the word's cards has earned its box, unless that's the first, and one of them has earned
 // no higher box.
-spec fn Review.has_earned_box(self, cards: [Card], boxes: Boxes) -> Bool {
+pub spec fn Review.has_earned_box(self, cards: [Card], boxes: Boxes) -> Bool {
   @box < boxes.intervals.size
     and every card in cards {
       if card.word == @word { @box == 0 or boxes.intervals[@box] <= card.earned_days }

@@ -4,12 +4,13 @@ import ./hints { LostHint }
 import ./postponements { Postponement }
 import ./schedules { Policy, Review }
 
-// Each list is in the class deck's order.
-pub data Student {
-  name: Text,
-  reviews: List<Review>,
-  postponements: List<Postponement>,
-  lost_hints: List<LostHint>,
+// Each list is in the class deck's order. Other modules can't build or change a Student, so the
+// reports only get what `Student.new` has claimed.
+pub type Student {
+  pub readonly name: Text,
+  pub readonly reviews: List<Review>,
+  pub readonly postponements: List<Postponement>,
+  pub readonly lost_hints: List<LostHint>,
 }
 
 pub fn Student.new(name: Str, cards: [Card], policy: Policy) -> Student {
@@ -19,6 +20,18 @@ pub fn Student.new(name: Str, cards: [Card], policy: Policy) -> Student {
       result.reviews.count(review => review.word == card.word) == 1
         and (card.hint.is_empty() or result.lost_hints.any(lost => lost.is_from(card)))
     }
+  }
+
+  claim if succeeds {
+    every review in result.reviews { review.has_earned_box(cards, policy.boxes) }
+  }
+
+  claim if succeeds {
+    schedules.is_within_limit(result.reviews, policy.daily_limit)
+  }
+
+  claim if succeeds {
+    every review in result.reviews { review.is_on_first_free_day(result.reviews, policy) }
   }
 
   // Whichever card comes up later than it used to, its word is on the list.
