@@ -14,7 +14,7 @@ pub data Card {
   earned_days: Days,
   due: Date?,  // This is none if the card was never studied.
   hint: Text,  // This is empty if the card has none.
-}
+} where due is not none or earned_days == 0
 
 pub data Deck {
   cards: List<Card>,

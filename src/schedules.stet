@@ -32,12 +32,10 @@ pub fn schedule(cards: [Card], policy: Policy) -> List<Review> {
   }
 
   claim if succeeds {
-    every review in result { review.is_wanted_in_time(cards) }
+    every review in result { review.is_wanted_when_needed(cards, policy.start) }
   }
 
-  var queue = standings.merge(cards).entry_list()
-  queue.sort_by(entry => priority(entry.key, entry.value, policy.start))
-
+  queue = queue_words(cards, policy.start)
   var calendar = Calendar(policy.daily_limit), reviews = List<Review>()
   for at, entry in queue {
     invariant calendar.limit == policy.daily_limit
@@ -47,7 +45,7 @@ pub fn schedule(cards: [Card], policy: Policy) -> List<Review> {
     }
 
     invariant every review in reviews { review.has_earned_box(cards, policy.boxes) }
-    invariant every review in reviews { review.is_wanted_in_time(cards) }
+    invariant every review in reviews { review.is_wanted_when_needed(cards, policy.start) }
     invariant every review in reviews {
       max(review.wanted, policy.start) <= review.due
         and calendar.is_full(max(review.wanted, policy.start), review.due)
@@ -64,6 +62,15 @@ pub fn schedule(cards: [Card], policy: Policy) -> List<Review> {
   }
 
   reviews
+}
+
+fn queue_words(cards: [Card], start: Date) -> List<MapEntry<Word, Standing>> {
+  claim every card in cards { result.count(entry => entry.key == card.word) == 1 }
+  claim every entry in result { entry.value.is_for(entry.key, cards) }
+
+  var queue = standings.merge(cards).entry_list()
+  queue.sort_by(entry => priority(entry.key, entry.value, start))
+  queue
 }
 
 // Words with a lower key choose their day first. A delay harms a weak word most, but a word that
@@ -100,9 +107,16 @@ pub spec fn Review.has_earned_box(self, cards: [Card], boxes: Boxes) -> Bool {
     }
 }
 
-// None of the word's cards was due before the day that it's wanted.
-spec fn Review.is_wanted_in_time(self, cards: [Card]) -> Bool {
+// The word is wanted as soon as one of its cards needs a review, and no sooner. A card needs one on
+// its old date, or once the days that it earned have passed since the start.
+pub spec fn Review.is_wanted_when_needed(self, cards: [Card], start: Date) -> Bool {
+  days_off = time.days_between(start, @wanted)
   every card in cards {
-    if card.word == @word and card.due is some(due) { @wanted <= due }
+    if card.word == @word {
+      days_off <= card.earned_days and if card.due is some(due) { @wanted <= due }
+    }
   }
+    and any card in cards {
+      card.word == @word and (card.due == @wanted or card.earned_days == days_off)
+    }
 }

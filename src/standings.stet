@@ -10,20 +10,14 @@ pub data Standing {
 }
 
 pub fn merge(cards: [Card]) -> Map<Word, Standing> {
-  // Every card counts, even a second one for the same skill.
-  claim every card in cards {
-    result.get(card.word) is some(standing) and standing.covers(card)
-  }
-
-  // A standing is no lower than it has to be.
-  claim every word, standing in result {
-    any card in cards {
-      card.word == word and card.earned_days == standing.weakest_days
-    }
-  }
+  claim every card in cards { result.has(card.word) }
+  claim every word, standing in result { standing.is_for(word, cards) }
 
   var standings = Map<Word, Standing>()
-  for card in cards {
+  for at, card in cards {
+    invariant every done in cards[..at] { standings.has(done.word) }
+    invariant every word, standing in standings { standing.is_for(word, cards[..at]) }
+
     edit standing = standings.get_or_insert(card.word, Standing {
       weakest_days: card.earned_days,
       earliest_due: none,
@@ -40,6 +34,16 @@ pub fn merge(cards: [Card]) -> Map<Word, Standing> {
   standings
 }
 
+// Every card for the word counts, even a second one for the same skill. But the standing is no
+// weaker than its weakest card, and no earlier than its earliest.
+pub spec fn Standing.is_for(self, word: Word, cards: [Card]) -> Bool {
+  every card in cards {
+    if card.word == word { @covers(card) }
+  }
+    and any card in cards { card.word == word and card.earned_days == @weakest_days }
+    and any card in cards { card.word == word and card.due == @earliest_due }
+}
+
 pub spec fn Standing.covers(self, card: Card) -> Bool {
   @weakest_days <= card.earned_days
     and if card.due is some(due) { @earliest_due is some(earliest) and earliest <= due }
@@ -50,6 +54,11 @@ pub spec fn Standing.covers(self, card: Card) -> Bool {
 pub fn Standing.wanted_day(self, start: Date) -> Date {
   claim if @earliest_due is some(due) { result <= due }
   claim time.days_between(start, result) <= @weakest_days
+  claim if @earliest_due is some(due) {
+    result == due or time.days_between(start, result) == @weakest_days
+  } else {
+    result == start
+  }
 
   due = @earliest_due else return start
   if start.plus_days(@weakest_days) is some(latest) { min(due, latest) } else { due }

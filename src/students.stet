@@ -1,4 +1,5 @@
 // Everything that the import works out for one student.
+import time
 import ./decks { Card }
 import ./hints { LostHint }
 import ./postponements { Postponement }
@@ -27,11 +28,27 @@ pub fn Student.new(name: Str, cards: [Card], policy: Policy) -> Student {
   }
 
   claim if succeeds {
+    every review in result.reviews { review.is_wanted_when_needed(cards, policy.start) }
+  }
+
+  claim if succeeds {
     schedules.is_within_limit(result.reviews, policy.daily_limit)
   }
 
   claim if succeeds {
     every review in result.reviews { review.is_on_first_free_day(result.reviews, policy) }
+  }
+
+  // Words aren't pulled forward into a pileup. A word only comes up before all of its old dates if
+  // one of its cards has by then gone as long as it earned.
+  claim if succeeds {
+    every review in result.reviews {
+      any card in cards {
+        card.word == review.word
+          and (card.due is some(was_due) and was_due <= review.due
+            or card.earned_days <= time.days_between(policy.start, review.due))
+      }
+    }
   }
 
   // Whichever card comes up later than it used to, its word is on the list.
