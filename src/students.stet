@@ -23,6 +23,13 @@ pub fn Student.new(name: Str, cards: [Card], policy: Policy) -> Student {
     }
   }
 
+  // No hint is made up, moved to another word or listed twice.
+  claim if succeeds {
+    every lost in result.lost_hints {
+      lost.is_genuine(cards) and result.lost_hints.count(other => other.repeats(lost)) == 1
+    }
+  }
+
   claim if succeeds {
     every review in result.reviews { review.has_earned_box(cards, policy.boxes) }
   }
