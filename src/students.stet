@@ -69,6 +69,16 @@ pub fn Student.new(name: Str, cards: [Card], policy: Policy) -> Student {
     }
   }
 
+  // The list has each review that was put off once, with its true reason, and nothing else.
+  claim if succeeds {
+    result.postponements.map(listed => listed.review)
+      == result.reviews.filter(review => review.due > review.wanted)
+  }
+
+  claim if succeeds {
+    every listed in result.postponements { listed.has_true_reason(policy.start) }
+  }
+
   reviews = schedules.schedule(cards, policy).sorted_by(review => review.word)
   Student {
     name,
