@@ -17,6 +17,14 @@ test "a word gets its weakest card's box, and keeps its date if that day has roo
   ])) == ["bank 2 2027-03-09", "bank 4 2027-05-01"]
 }
 
+test "a pasted character doesn't let a strong card escape from a weak one" {
+  expect outline(reviews_for(1, [
+    "bank,은행,recall,1,2027-03-02,",
+    "bank,은행\u{200e},reading,30,2027-03-20,",
+    "bank\u{2060},은행,listening,30,2027-03-20,",
+  ])) == ["bank 0 2027-03-02"]
+}
+
 test "weak words go first on a full day, and words that were never studied go last" {
   expect outline(reviews_for(2, [
     "new,뜻,recall,0,,",

@@ -7,6 +7,22 @@ test "differences in typing don't make a new word" {
   expect Word("pear", "\u{1107}\u{1162}") == Word("pear", "배")
 }
 
+test "direction marks and word joiners that come with pasted text don't make a new word" {
+  mark = each("\u{200e}", "\u{200f}", "\u{61c}", "\u{202a}", "\u{202e}", "\u{2060}", "\u{2069}")
+  expect Word("{mark}bank", "은행 {mark}") == Word("bank", "은행")
+}
+
+test "characters that change how their neighbors look do count" {
+  expect Word("cook", "👨\u{200d}🍳") != Word("cook", "👨🍳")
+  expect Word("love", "❤\u{fe0f}") != Word("love", "❤")
+}
+
+test "the shape of an apostrophe counts only in the meaning" {
+  apostrophe = each("‘", "’", "ʼ")
+  expect Word("{apostrophe}cause", "왜냐하면") == Word("'cause", "왜냐하면")
+  expect Word("mark", apostrophe) != Word("mark", "'")
+}
+
 test "different meanings of one spelling are different words" {
   expect Word("bank", "은행") != Word("bank", each("둑", "은행(금융)", "은 행"))
   expect Word("turkey", "turkey") != Word("Turkey", "Turkey")
