@@ -29,5 +29,6 @@ test "different meanings of one spelling are different words" {
 }
 
 test "different spellings of one meaning are different words" {
-  expect Word("resume", "이력서") != Word(each("résumé", "CV"), "이력서")
+  expect Word("resume", "이력서")
+    != Word(each("résumé", "CV", "re-sume", "re sume", "resume.", "resume2"), "이력서")
 }
