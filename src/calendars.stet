@@ -15,6 +15,10 @@ pub type Calendar {
 // Every day up to the last that a Date can hold, 9999-12-31, is full.
 pub data OutOfDays {}
 
+const last_day = Date.of(9999, 12, 31) else panic("that's a date")
+
+pub spec fn days_left(day: Date) -> Int { time.days_between(day, last_day) }
+
 pub fn Calendar.new(limit: DailyLimit) -> Calendar {
   claim result.limit == limit and every day: Date { result.count(day) == 0 }
 
@@ -33,6 +37,10 @@ pub spec fn Calendar.is_full(self, from: Date, until: Date) -> Bool {
 // Books a review on the first day with room, from `wanted` on, and returns that day.
 pub fn Calendar.book(edit self, wanted: Date) -> Date {
   claim @limit == old @limit
+  claim if fails {
+    (old self).is_full(wanted, last_day) and (old self).count(last_day) == @limit
+  }
+
   claim if succeeds { wanted <= result and (old self).is_full(wanted, result) }
   claim if succeeds {
     every day: Date { @count(day) == (old self).count(day) + Int(day == result) }
@@ -55,4 +63,21 @@ pub fn Calendar.book(edit self, wanted: Date) -> Date {
 
   @booked[day] = @count(day) + 1
   day
+}
+
+// Whether this many days at the calendar's very end have no reviews.
+pub spec fn Calendar.has_spare_days(self, spare: Int) -> Bool {
+  every day: Date { days_left(day) >= spare or @count(day) == 0 }
+}
+
+// A run of full days that starts before the spare days ends at the first of them, if not sooner.
+pub proof fn full_days_end(calendar: Calendar, spare: Size, from: Date) {
+  require calendar.has_spare_days(spare), 1 <= spare <= days_left(from)
+  claim every until: Date {
+    if calendar.is_full(from, until) { days_left(until) >= spare - 1 }
+  }
+
+  prove last_day.plus_days(1 - spare) is some(first_spare)
+    and calendar.count(first_spare) == 0
+    and from <= first_spare
 }

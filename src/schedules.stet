@@ -1,7 +1,7 @@
 // Gives each of a student's words a box and a first review in the class app.
 import time { Date }
 import ./boxes { Boxes }
-import ./calendars { Calendar, DailyLimit }
+import ./calendars { Calendar, DailyLimit, days_left }
 import ./decks { Card, Skill }
 import ./standings { Standing }
 import ./words { Word }
@@ -17,6 +17,8 @@ pub data Review {
 }
 
 pub fn schedule(cards: [Card], policy: Policy) -> List<Review> {
+  claim if fits_in_calendar(cards, policy.start) { succeeds }
+
   // Each word arrives exactly once.
   claim if succeeds {
     every card in cards { result.count(review => review.word == card.word) == 1 }
@@ -39,6 +41,8 @@ pub fn schedule(cards: [Card], policy: Policy) -> List<Review> {
   var calendar = Calendar(policy.daily_limit), reviews = List<Review>()
   for at, entry in queue {
     invariant calendar.limit == policy.daily_limit
+    invariant if fits_in_calendar(cards, policy.start) { calendar.has_spare_days(cards.size - at) }
+
     invariant every day: Date { load(reviews, day) == calendar.count(day) }
     invariant every word: Word {
       reviews.count(review => review.word == word) == queue[..at].count(done => done.key == word)
@@ -52,6 +56,10 @@ pub fn schedule(cards: [Card], policy: Policy) -> List<Review> {
     }
 
     wanted = entry.value.wanted_day(policy.start)
+    proof if fits_in_calendar(cards, policy.start) {
+      calendars.full_days_end(calendar, cards.size - at, max(wanted, policy.start))
+    }
+
     reviews.push(Review {
       word: entry.key,
       box: policy.boxes.earned_box(entry.value.weakest_days),
@@ -67,6 +75,7 @@ pub fn schedule(cards: [Card], policy: Policy) -> List<Review> {
 fn queue_words(cards: [Card], start: Date) -> List<MapEntry<Word, Standing>> {
   claim every card in cards { result.count(entry => entry.key == card.word) == 1 }
   claim every entry in result { entry.value.is_for(entry.key, cards) }
+  claim result.size <= cards.size
 
   var queue = standings.merge(cards).entry_list()
   queue.sort_by(entry => priority(entry.key, entry.value, start))
@@ -77,6 +86,13 @@ fn queue_words(cards: [Card], start: Date) -> List<MapEntry<Word, Standing>> {
 // was never studied has nothing to forget.
 fn priority(word: Word, standing: Standing, start: Date) -> (Bool, Int, Date, Word) {
   (standing.earliest_due is none, standing.weakest_days, standing.wanted_day(start), word)
+}
+
+// After the start and every old date, the calendar still has a day for each card.
+pub spec fn fits_in_calendar(cards: [Card], start: Date) -> Bool {
+  days_left(start) >= cards.size and every card in cards {
+    if card.due is some(due) { days_left(due) >= cards.size }
+  }
 }
 
 spec fn load(reviews: [Review], day: Date) -> Int { reviews.count(review => review.due == day) }

@@ -12,6 +12,7 @@ pub data Standing {
 pub fn merge(cards: [Card]) -> Map<Word, Standing> {
   claim every card in cards { result.has(card.word) }
   claim every word, standing in result { standing.is_for(word, cards) }
+  claim result.size <= cards.size
 
   var standings = Map<Word, Standing>()
   for at, card in cards {

@@ -15,6 +15,9 @@ pub type Student {
 }
 
 pub fn Student.new(name: Str, cards: [Card], policy: Policy) -> Student {
+  // Cards are only refused for dates near the end of the year 9999.
+  claim if schedules.fits_in_calendar(cards, policy.start) { succeeds }
+
   // No word or hint is left behind.
   claim if succeeds {
     every card in cards {
