@@ -18,6 +18,8 @@ pub fn ClassDeck.new(old_decks: [Deck]) -> ClassDeck {
     every card in deck.cards { result.entries.has(card.word) }
   }
 
+  claim every word, _ in result.entries { is_on_a_card(word, old_decks) }
+
   usage_by_word = count_usage(old_decks)
   sorted_words = usage_by_word.keys().sorted()
   var entries = Map<Word, Entry>()
@@ -43,6 +45,8 @@ fn count_usage(old_decks: [Deck]) -> Map<Word, Usage> {
     every card in deck.cards { result.has(card.word) }
   }
 
+  claim every word, _ in result { is_on_a_card(word, old_decks) }
+
   var usage_by_word = Map<Word, Usage>()
   for student, deck in old_decks {
     for card in deck.cards {
@@ -53,6 +57,10 @@ fn count_usage(old_decks: [Deck]) -> Map<Word, Usage> {
   }
 
   usage_by_word
+}
+
+pub spec fn is_on_a_card(word: Word, old_decks: [Deck]) -> Bool {
+  old_decks.any(deck => deck.cards.any(card => card.word == word))
 }
 
 // A tie goes to lower case, which sorts later, since it's phones that add most stray capitals.

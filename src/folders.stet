@@ -14,6 +14,8 @@ pub data InvalidFiles { problems: List<Text> }
 // Returns the decks in order of their students' names. A file is never skipped unless it's hidden,
 // since it may be a deck in some other format, whose student would be left out unnoticed.
 pub fn read_decks(folder: Path) -> List<StudentDeck> {
+  claim never uses files except [files.read]
+
   var found = List<StudentDeck>(), problems = List<Text>(), file_by_student = Map<Text, Text>()
   for file in io.list_names(folder) {
     if file.starts_with(".") { continue }

@@ -31,6 +31,10 @@ Options is cli.Cli {
 
 type Failure = invalid_decks(List<Text>) | cannot_start(Text) | cannot_save(Text)
 
+// Files are only written by `run`, whose claims say what and where.
+claim never uses files except [io.is_within, folders.read_decks, folders.save_new]
+claim never uses folders.save_new except [run]
+
 fn main() -> u8 {
   options = cli.read<Options>("classboxes") catch e { return cli.report(e) }
   summary = run(options) catch failure {
@@ -46,6 +50,20 @@ fn main() -> u8 {
 }
 
 fn run(options: Options) -> Text {
+  // What's saved is the reports on every deck that was read, under the options that were given.
+  claim before folders.save_new(_, files) { last reports.files returned files }
+  claim before reports.files(deck, imported, boxes) {
+    boxes == options.boxes
+      and last folders.read_decks returned old_decks
+      and identical(deck, ClassDeck(old_decks.map(old_deck => old_deck.deck)))
+      and are_imported(old_decks, imported, options)
+  }
+
+  claim if succeeds { folders.save_new returned _ }
+
+  // Nothing is saved among the old decks.
+  claim before folders.save_new(out, _) { io.is_within(out, options.decks.path()) returned false }
+
   policy = Policy { boxes: options.boxes, start: options.start, daily_limit: options.daily_limit }
   old_decks = read_old_decks(options)
   deck = ClassDeck(old_decks.map(old_deck => old_deck.deck))
@@ -64,6 +82,13 @@ fn run(options: Options) -> Text {
   }
 
   summaries.summarize(old_decks, deck, imported, policy.boxes)
+}
+
+spec fn are_imported(old_decks: [StudentDeck], imported: [Student], options: Options) -> Bool {
+  policy = Policy { boxes: options.boxes, start: options.start, daily_limit: options.daily_limit }
+  imported.size == old_decks.size and every at, old_deck in old_decks {
+    imported[at] == Student(old_deck.student, old_deck.deck.cards, policy)
+  }
 }
 
 fn read_old_decks(options: Options) -> List<StudentDeck> {

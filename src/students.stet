@@ -15,6 +15,8 @@ pub type Student {
 }
 
 pub fn Student.new(name: Str, cards: [Card], policy: Policy) -> Student {
+  claim if succeeds { result.name == name }
+
   // Cards are only refused for dates near the end of the year 9999.
   claim if schedules.fits_in_calendar(cards, policy.start) { succeeds }
 
