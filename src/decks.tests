@@ -1,4 +1,4 @@
-import ./samples { header }
+import ./samples { date, header }
 
 fn refusal(deck: [u8]) -> Text {
   _ = parse(deck) catch e { return e.message }
@@ -50,6 +50,16 @@ test "a bad row is refused with its line" {
     == "line 2: interval_days must be a whole number, 0 or more"
   expect refusal(header + "a,뜻,recall,{each("1,", "0,soon", "1,2027-02-29")},")
     == "line 2: due must be a date such as 2027-03-02, or blank if interval_days is 0"
+}
+
+test "a row that holds nothing but a hint is refused, and not skipped as blank" {
+  expect refusal(header + ",,,,,not the river") == "line 2: word can't be blank"
+}
+
+test "any interval and date are read exactly" (earned_days: Days, days_on: u16) {
+  due = date("2000-01-01").plus_days(days_on) else panic("that's in the calendar")
+  [card] = parse(header + "a,뜻,recall,{earned_days},{due},").cards else panic("there's one row")
+  expect card.earned_days == earned_days and card.due == due
 }
 
 test "a hint with an unquoted comma is refused, and not cut short" {
