@@ -150,12 +150,33 @@ fn Results.add_rows(edit self, subject: Str, cards: [Card], due: Int) {
 
 fn names(skills: [Skill]) -> Text { skills.map(skill => skill.name).join(" ") }
 
+// The summary has to agree with the files, which have been checked by then.
+fn expected_summary(results: Results) -> List<Text> {
+  spellings = results.deck.map(row => cell(row, 1).lower_ascii())
+  shared = Set.of(spellings).count(spelling => spellings.count(other => other == spelling) > 1)
+  delays = results.postponements.filter_map(row => cell(row, 7).to_int())
+  [
+    "Students: 2",
+    "Words in the class deck: {results.deck.size}",
+    "Spellings with several meanings: {shared}",
+    "Box intervals in days: 2,4,8",
+    "Reviews: {results.progress.size}",
+    "Reviews of words that lacked a skill: {results.progress.count(row => cell(row, 7) != "")}",
+    "Postponed reviews: {results.postponements.size}",
+    "Longest postponement in days: {delays.max() else 0}",
+    "Lost hints: {results.lost_hints.size}",
+  ]
+}
+
+fn cell(row: Str, column: Int) -> Text { row.split(',').get(column) else panic("that's a column") }
+
 fn rows_of(file: Str) -> List<Text> {
   text = read_file("out/{file}.csv") else panic("that file is written")
   text.lines()[1..].map(line => copy line)
 }
 
-test "all four files match the model" (cards: List<Card>, limit: Limit) with scenarios {
+test "all four files and the summary match the model" (cards: List<Card>, limit: Limit)
+    with scenarios {
   scenarios.run(main.main, autostart: false, () => {
     for student in Student.all {
       write_file(
@@ -166,11 +187,15 @@ test "all four files match the model" (cards: List<Card>, limit: Limit) with sce
 
     run = run_command("decks --out out --start {date(start)} --daily-limit {limit} --boxes 2,4,8")
     expect run.exit_code == 0
+
+    expected = expected_results(cards, limit)
     expect Results {
       deck: rows_of("deck"),
       progress: rows_of("progress"),
       postponements: rows_of("postponements"),
       lost_hints: rows_of("lost_hints"),
-    } == expected_results(cards, limit)
+    } == expected
+
+    expect run.stdout == expected_summary(expected).join("\n") + "\n"
   })
 }
