@@ -18,18 +18,26 @@ test "each file is named after its student, and hidden files are left alone" {
     == ["J. Kim 0", "민지 1"]
 }
 
+test "decks are in the order of their students' names, and not their files'" {
+  put("Kim Ara.csv", header)
+  put("Kim.csv", header)
+  expect read_decks("decks").map(item => item.student) == ["Kim", "Kim Ara"]
+}
+
 test "every file that can't be imported is reported" {
   put(" .csv", header)
   put("Amy.csv", header)
   put("amy.csv", header)
   put("ben.xlsx", "")
   put("cho.csv", header + "pear,배,writing,0,,")
+  put("dan", header)
   expect read_decks("decks") fails InvalidFiles {
     problems: [
       " .csv: a deck must be a file named STUDENT.csv",
       "amy.csv: Amy.csv is for the same student",
       "ben.xlsx: a deck must be a file named STUDENT.csv",
       "cho.csv: line 2: skill must be listening, reading or recall",
+      "dan: a deck must be a file named STUDENT.csv",
     ],
   }
 }
