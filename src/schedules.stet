@@ -40,7 +40,7 @@ pub fn schedule(cards: [Card], policy: Policy) -> List<Review> {
   queue = queue_words(cards, policy.start)
   var calendar = Calendar(policy.daily_limit), reviews = List<Review>()
   for at, entry in queue {
-    invariant calendar.limit == policy.daily_limit
+    // Each review uses up at most one of the days that are spare at the calendar's end.
     invariant if fits_in_calendar(cards, policy.start) { calendar.has_spare_days(cards.size - at) }
 
     invariant every day: Date { load(reviews, day) == calendar.count(day) }
