@@ -22,8 +22,9 @@
 3. Different meanings of one spelling stay separate words.
 4. I never have more imported reviews on one day than the daily limit.
 5. Every review that's put off is listed, and none is put off past a day that had room for it.
-6. Every personal hint that I lose is in the report.
-7. The old decks are never changed, and the new files appear all together or not at all.
+6. My words aren't pulled forward into a pileup: none comes up before one of its cards needs it.
+7. Every personal hint that I lose is in the report, and nothing that I didn't write is.
+8. The old decks are never changed, and the new files appear all together or not at all.
 
 ## Other rules
 - Two cards are for the same word if their spellings and meanings match. Extra spaces, invisible

@@ -38,23 +38,44 @@ It exits with 1 if a deck has a mistake, 2 for a wrong option or input that can'
 the results can't be saved.
 
 ## What's proved
-For any cards that were read, in each student's schedule:
+The proofs start from the cards as they were read, and end at the lists that are turned into CSV.
+
+For each student:
 - Each word appears exactly once. It's in the highest box whose interval is no longer than its
   weakest card earned, or in the first box if there's none.
-- No day has more reviews than the daily limit, and none is before the start.
-- A review is only put off past days that are full, or are before the start.
-- If a word's review is later than any of its cards was due, it's on the list of postponements.
-- Every hint is on the list of lost hints.
+- A word is wanted on its cards' earliest date, or as many days after the start as its weakest card
+  earned, whichever is sooner. Its review is never before that day, or before the start.
+- No day has more reviews than the daily limit, and a review is only put off past days that are
+  full, or are before the start.
+- The postponements are exactly the reviews that come after the day they were wanted, each once and
+  with its true reason. So a word whose review is later than any of its cards was due is listed.
+- Every hint is on the list of lost hints, once for its word. Each hint and skill on that list comes
+  from a card of that word.
+- The cards always get a schedule, unless the start or a card's date leaves fewer days in the
+  calendar, which ends on 9999-12-31, than there are cards.
 
-Every card's word is in the class deck, and two meanings that differ after tidying never share an id.
+For the class:
+- The class deck has every card's word and no other, and no two words share an id.
+- Two meanings of a spelling are one word exactly when they have the same characters and gaps, apart
+  from extra spaces, Unicode forms and the invisible characters in [NOTES.md](NOTES.md). Tidying
+  drops nothing but spaces and characters that Unicode calls invisible.
+- The reports are given that deck and every student who was read, scheduled with the command's own
+  options. Saving those reports is the only step that writes a file, and it only runs once `--out`
+  has been found to be outside the folder of old decks.
+
+The proofs rely on the claims of Stet's own libraries, and don't rule out a crash.
 
 ## What's only tested
-- Reading the decks, tidying spaces and Unicode forms, and writing the schedules and lists as CSV.
-- Which date a word starts from, which word goes first on a full day, and the reason that's given.
-- That valid decks are accepted. A plain model checks all four files on generated decks.
+- Reading the options and the decks, and that valid ones are accepted.
+- Writing the lists as CSV. A plain model checks all four files and the summary on generated decks,
+  and generated text is followed from a deck into each file.
+- Which spellings count as the same, and which of them the class deck shows.
+- Which word goes first on a full day, the missing skills, the number of students for each word, and
+  the order of rows.
 - That the four files appear together or not at all, through simulated kills, power cuts, disk
-  failures and simultaneous runs.
+  failures and simultaneous runs, and that only their owner can read them.
 - Size: 200 students with 6,000 cards each take about 2 seconds and 600 MB.
 
-It's checked at run time that `--out` is outside the folder of old decks, and that nothing else is
-written.
+## What's checked at run time
+- Whether `--out` is inside the folder of old decks, even through a link.
+- That nothing but `--out` is written, apart from a hidden folder beside it during the save.
