@@ -52,6 +52,10 @@ test "a bad row is refused with its line" {
     == "line 2: due must be a date such as 2027-03-02, or blank if interval_days is 0"
 }
 
+test "a meaning that only looks blank is refused, since it would merge a spelling's meanings" {
+  expect refusal(header + "bank,\u{3164},recall,0,,") == "line 2: meaning can't be blank"
+}
+
 test "a row that holds nothing but a hint is refused, and not skipped as blank" {
   expect refusal(header + ",,,,,not the river") == "line 2: word can't be blank"
 }

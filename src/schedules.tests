@@ -25,6 +25,14 @@ test "a pasted character doesn't let a strong card escape from a weak one" {
   ])) == ["bank 0 2027-03-02"]
 }
 
+test "a Hangul filler, or what's left of a deleted emoji, doesn't split a word" {
+  expect outline(reviews_for(1, [
+    "bank,은행,recall,1,2027-03-02,",
+    "bank,은행\u{3164},reading,30,2027-03-20,",
+    "bank\u{fe0f},은행,listening,30,2027-03-20,",
+  ])) == ["bank 0 2027-03-02"]
+}
+
 test "weak words go first on a full day, and words that were never studied go last" {
   expect outline(reviews_for(2, [
     "new,뜻,recall,0,,",
