@@ -12,6 +12,29 @@ test "direction marks and word joiners that come with pasted text don't make a n
   expect Word("{mark}bank", "은행 {mark}") == Word("bank", "은행")
 }
 
+// Every character that Unicode says isn't shown, and the braille cell with no dots.
+fn unseen_chars() -> List<Char> {
+  var unseen: List<Char> = ['\u{2800}']
+  for code in 0..=0x10ffff {
+    c = Char.of(u32(code)) else continue
+    if unicode.is_default_ignorable(c) or unicode.category(c) is :control { unseen.push(c) }
+  }
+
+  unseen
+}
+
+test "nothing that can't be seen splits an English or Korean word, or passes for text" {
+  plain = Word("ice cream", "얼음 과자(간식)")
+  for c in unseen_chars() {
+    expect Word("{c}ice{c} {c}cream{c}{c}", "{c}얼음{c} {c}과자(간식){c}") == plain
+    expect tidy("{c} {c}{c}").is_empty()
+
+    // Inside a word, it's either nothing or a gap.
+    expect tidy("café{c}s") is "cafés" | "café s"
+    expect tidy("은{c}행") is "은행" | "은 행"
+  }
+}
+
 test "characters that change how their neighbors look do count" {
   expect Word("cook", "👨\u{200d}🍳") != Word("cook", "👨🍳")
   expect Word("love", "❤\u{fe0f}") != Word("love", "❤")
