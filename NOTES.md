@@ -30,8 +30,10 @@
 - Two cards are for the same word if their spellings and meanings match. Extra spaces, invisible
   pasted characters and Unicode forms never count. Case and the shape of an apostrophe (' ‘ ’ ʼ)
   count only in the meaning.
-- The invisible characters that don't count are soft hyphens, zero-width spaces, word joiners and
-  marks of text direction. Others do count, such as the joiner inside an emoji.
+- The invisible characters are control characters and all that Unicode calls ignorable, such as soft
+  hyphens and marks of text direction. A Hangul filler or an empty braille cell is a space. A joiner
+  or a selector still counts where it may change what's before it, such as an emoji, but never after
+  an English or Korean letter.
 - The class deck spells a word as most cards do, and prefers lower case in a tie.
 - Word ids follow the deck's sorted order, so they can change if the decks do.
 - If a student has two cards for one skill of a word, both count.

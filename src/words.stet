@@ -29,35 +29,49 @@ pub fn tidy(text: Str) -> Text {
 fn remove_unseen(text: Str) -> Text {
   claim utf8_chars(result) == as_seen(text.chars.remaining())
 
-  var kept = "", is_after_space = false
+  var kept = "", previous = ' '
   spec var done: [Char] = []
   for c in text.chars {
     invariant done + _rest.chars.remaining() == text.chars.remaining()
-    invariant utf8_chars(kept) == as_seen(done) and is_after_space == ends_in_space(done)
+    invariant utf8_chars(kept) == as_seen(done) and previous == last_seen(done)
 
     spec done = done + [c]
-    if c.is_space() {
-      is_after_space = true
+    if is_gap(c) {
+      previous = ' '
     } else if not is_invisible(c) {
-      if is_after_space and not kept.is_empty() { kept.push_char(' ') }
+      if previous == ' ' and not kept.is_empty() { kept.push_char(' ') }
       kept.push_char(c)
-      is_after_space = false
+      previous = c
+    } else if changes_look(c, previous) {
+      kept.push_char(c)
     }
   }
 
   kept
 }
 
-// This leaves out joiners and variation selectors, which change how their neighbors look.
-fn is_invisible(c: Char) -> Bool {
-  // Unicode agrees that none of these shows.
-  claim if result { unicode.is_default_ignorable_spec(Int(c)) }
+// People type a Hangul filler or an empty braille cell where an app won't take a space.
+fn is_gap(c: Char) -> Bool {
+  c.is_space() or c is '\u{115f}' | '\u{3164}' | '\u{ffa0}' | '\u{2800}'
+}
 
-  match c {
-    '\u{ad}' | '\u{200b}' | '\u{2060}' | '\u{feff}' => true  // These say where a line may break.
-    '\u{61c}' | '\u{200e}' | '\u{200f}' => true  // These and the next say which way text runs.
-    '\u{202a}'..='\u{202e}' | '\u{2066}'..='\u{2069}' => true
+fn is_invisible(c: Char) -> Bool {
+  unicode.is_default_ignorable(c) or c is '\u{0}'..='\u{1f}' | '\u{7f}'..='\u{9f}'
+}
+
+// A joiner, a variation selector or a flag's tag changes how an emoji looks, or a letter in a
+// script such as Arabic. It does nothing to English or Korean.
+fn changes_look(c: Char, previous: Char) -> Bool {
+  is_modifier = match c {
+    '\u{200c}' | '\u{200d}' | '\u{180b}'..='\u{180f}' | '\u{fe00}'..='\u{fe0f}' => true
+    '\u{e0020}'..='\u{e007f}' | '\u{e0100}'..='\u{e01ef}' => true
     else => false
+  }
+
+  is_modifier and match previous {
+    '0'..='9' | '#' | '*' => c == '\u{fe0f}'  // That makes the emoji of a key.
+    '©' | '®' => true
+    else => previous > '\u{36f}' and unicode.script(previous) is not :hangul  // Latin ends there.
   }
 }
 
@@ -75,25 +89,36 @@ pub spec fn look_alike(text: Str, other: Str) -> Bool {
   forms.are_equivalent(:nfc, as_seen(text.chars.remaining()), as_seen(other.chars.remaining()))
 }
 
-// The code points of the visible characters, with one space wherever there's a gap between two.
+// The code points of the visible characters and of those that change their look, with one space
+// wherever there's a gap between two.
 pub spec fn as_seen(chars: [Char]) -> [Int] {
   // No visible character is lost, added or moved.
-  claim result.filter(code => code != ' ') == chars.filter(c => is_visible(c)).map(c => Int(c))
+  claim result.filter(code => code != ' ' and not unicode.is_default_ignorable_spec(code))
+    == chars.filter(c => is_visible(c)).map(c => Int(c))
 
   last = chars.last() else return []
   earlier = chars[..chars.size - 1]
   seen = as_seen(earlier)
-  if not is_visible(last) { return seen }
-  if seen.size > 0 and ends_in_space(earlier) {
+  if not is_visible(last) {
+    return if changes_look(last, last_seen(earlier)) { seen + [Int(last)] } else { seen }
+  }
+
+  if seen.size > 0 and last_seen(earlier) == ' ' {
     seen + [' '] + [Int(last)]
   } else {
     seen + [Int(last)]
   }
 }
 
-spec fn is_visible(c: Char) -> Bool { not c.is_space() and not is_invisible(c) }
+// This goes by Unicode's tables, and doesn't share the code's idea of what's invisible.
+spec fn is_visible(c: Char) -> Bool {
+  is_control = Int(c) < 0x20 or 0x7f <= Int(c) < 0xa0
+  not is_gap(c) and not is_control and not unicode.is_default_ignorable_spec(Int(c))
+}
 
-spec fn ends_in_space(chars: [Char]) -> Bool {
-  last = chars.last() else return false
-  last.is_space() or is_invisible(last) and ends_in_space(chars[..chars.size - 1])
+// The last visible character, or a space if there's none or a gap follows it.
+spec fn last_seen(chars: [Char]) -> Char {
+  last = chars.last() else return ' '
+  if is_gap(last) { return ' ' }
+  if is_visible(last) { last } else { last_seen(chars[..chars.size - 1]) }
 }

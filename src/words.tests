@@ -38,6 +38,17 @@ test "nothing that can't be seen splits an English or Korean word, or passes for
 test "characters that change how their neighbors look do count" {
   expect Word("cook", "👨\u{200d}🍳") != Word("cook", "👨🍳")
   expect Word("love", "❤\u{fe0f}") != Word("love", "❤")
+
+  text = each(
+    "❤\u{fe0f}\u{200d}🔥",
+    "1\u{fe0f}\u{20e3}",
+    "©\u{fe0f}",
+    "🏴\u{e0067}\u{e0062}\u{e0077}\u{e006c}\u{e0073}\u{e007f}",
+    "葛\u{e0100}",
+    "\u{645}\u{6cc}\u{200c}\u{631}\u{648}\u{645}",
+  )
+
+  expect tidy(text) == text
 }
 
 test "the shape of an apostrophe counts only in the meaning" {
