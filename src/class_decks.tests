@@ -25,3 +25,8 @@ test "a word is spelled as on most cards, and in lower case if that's a tie" {
     deck(["Busan,부산,recall,0,,", "Busan,부산,reading,0,,", "apple,사과,recall,0,,"]),
   ])) == ["1 apple 사과 2", "2 Busan 부산 2"]
 }
+
+test "a phone's capital doesn't win a tie by its curly apostrophe" {
+  expect outline(ClassDeck([deck(["‘Cause,왜냐하면,recall,0,,", "'cause,왜냐하면,reading,0,,"])]))
+    == ["1 'cause 왜냐하면 1"]
+}
