@@ -1,3 +1,4 @@
+import unicode
 import ./samples { cards }
 
 fn deck(rows: [Str]) -> Deck { Deck { cards: cards(rows), ignored_columns: [] } }
@@ -29,4 +30,34 @@ test "a word is spelled as on most cards, and in lower case if that's a tie" {
 test "a phone's capital doesn't win a tie by its curly apostrophe" {
   expect outline(ClassDeck([deck(["‘Cause,왜냐하면,recall,0,,", "'cause,왜냐하면,reading,0,,"])]))
     == ["1 'cause 왜냐하면 1"]
+}
+
+type Apostrophe = Int where 0 <= it < 4
+data Typing { apostrophe: Apostrophe, capitals: [Bool; 3] }
+
+fn Typing.spelling(self) -> Text {
+  var spelling: Text = ["'", "‘", "’", "ʼ"][@apostrophe]
+  for at, letter in "tÿs".char_list() {
+    spelling.push_char(if @capitals[at] { unicode.upper_char(letter) } else { letter })
+  }
+
+  spelling
+}
+
+fn Typing.count_capitals(self) -> Int { @capitals.count(is_capital => is_capital) }
+
+test "no spelling is more usual than the deck's, or as usual with fewer capitals" (
+  typings: List<Typing>,
+) {
+  rows: List<Text> = typings.map(typing => "{typing.spelling()},뜻,recall,0,,")
+  class_deck = ClassDeck([deck(rows.map(row => row[..]))])
+  expect class_deck.entries.size == min(typings.size, 1)
+  for _, entry in class_deck.entries {
+    shown = typings.first_where(typing => typing.spelling() == entry.spelling)
+      else panic("the spelling is from a card")
+    for other in typings {
+      lead = typings.count(typing => typing == shown) - typings.count(typing => typing == other)
+      expect lead > 0 or lead == 0 and shown.count_capitals() <= other.count_capitals()
+    }
+  }
 }
