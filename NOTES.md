@@ -34,7 +34,8 @@
   hyphens and marks of text direction. A Hangul filler or an empty braille cell is a space. A joiner
   or a selector still counts where it may change what's before it, such as an emoji, but never after
   an English or Korean letter.
-- The class deck spells a word as most cards do, and prefers lower case in a tie.
+- The class deck spells a word as most cards do, and in a tie prefers lower case, and then plain
+  characters such as ' to ’.
 - Word ids follow the deck's sorted order, so they can change if the decks do.
 - If a student has two cards for one skill of a word, both count.
 - A word's first review is wanted on the earliest date of its cards, but no further after the start

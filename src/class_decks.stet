@@ -1,4 +1,5 @@
 // Unifies the students' word lists into the one deck that the class shares.
+import unicode
 import ./decks { Deck }
 import ./words { Word }
 
@@ -63,10 +64,15 @@ pub spec fn is_on_a_card(word: Word, old_decks: [Deck]) -> Bool {
   old_decks.any(deck => deck.cards.any(card => card.word == word))
 }
 
-// A tie goes to lower case, which sorts later, since it's phones that add most stray capitals.
+// A tie goes to the fewest capitals, since phones add stray ones, and then to the fewest bytes,
+// which favors what's on a plain keyboard.
 fn Usage.usual_spelling(self) -> Text {
-  spellings = @cards_by_spelling.map((spelling, count) => (count, spelling))
-  (_, spelling) = spellings.max() else panic("a word comes from a card")
+  ranked = @cards_by_spelling.map((spelling, count) => {
+    capitals = spelling.char_list().count(c => unicode.is_upper(c))
+    (count, -capitals, -spelling.size, spelling)
+  })
+
+  (_, _, _, spelling) = ranked.max() else panic("a word comes from a card")
   spelling
 }
 

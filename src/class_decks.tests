@@ -32,6 +32,11 @@ test "a phone's capital doesn't win a tie by its curly apostrophe" {
     == ["1 'cause 왜냐하면 1"]
 }
 
+test "a tie in capitals goes to the plain apostrophe" {
+  expect outline(ClassDeck([deck(["o’clock,시,recall,0,,", "o'clock,시,reading,0,,"])]))
+    == ["1 o'clock 시 1"]
+}
+
 type Apostrophe = Int where 0 <= it < 4
 data Typing { apostrophe: Apostrophe, capitals: [Bool; 3] }
 
