@@ -33,6 +33,14 @@ test "a Hangul filler, or what's left of a deleted emoji, doesn't split a word" 
   ])) == ["bank 0 2027-03-02"]
 }
 
+test "a look-alike hyphen or full-width letters don't split a word" {
+  expect outline(reviews_for(1, [
+    "well-known,유명한,recall,1,2027-03-02,",
+    "well\u{2011}known,유명한,reading,30,2027-03-20,",
+    "ｗｅｌｌ－ｋｎｏｗｎ,유명한,listening,30,2027-03-20,",
+  ])) == ["well-known 0 2027-03-02"]
+}
+
 test "weak words go first on a full day, and words that were never studied go last" {
   expect outline(reviews_for(2, [
     "new,뜻,recall,0,,",
