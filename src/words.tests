@@ -57,6 +57,19 @@ test "the shape of an apostrophe counts only in the meaning" {
   expect Word("mark", apostrophe) != Word("mark", "'")
 }
 
+test "every other form of a keyboard's characters, and every dash, spells the same word" {
+  for code in 0x80..=0x10ffff {
+    c = Char.of(u32(code)) else continue
+    plain: Text = if unicode.category(c) is :dash_punctuation { "-" } else { unicode.nfkc("{c}") }
+    if not plain.is_ascii() { continue }
+    expect Word("x{c}ray", "뜻") == Word("x{plain}ray", "뜻")
+  }
+}
+
+test "the forms of a character do count in a meaning" {
+  expect Word("square", "x²") != Word("square", "x2")
+}
+
 test "different meanings of one spelling are different words" {
   expect Word("bank", "은행") != Word("bank", each("둑", "은행(금융)", "은 행"))
   expect Word("turkey", "turkey") != Word("Turkey", "Turkey")
