@@ -28,8 +28,8 @@
 
 ## Other rules
 - Two cards are for the same word if their spellings and meanings match. Extra spaces, invisible
-  pasted characters and Unicode forms never count. Case and the shape of an apostrophe (' ‘ ’ ʼ)
-  count only in the meaning.
+  characters and how an accent or a Hangul syllable is stored never count. Case, full-width and
+  similar forms, and the shape of a dash or an apostrophe (' ‘ ’ ʼ) count only in the meaning.
 - The invisible characters are control characters and all that Unicode calls ignorable, such as soft
   hyphens and marks of text direction. A Hangul filler or an empty braille cell is a space. A joiner
   or a selector still counts where it may change what's before it, such as an emoji, but never after

@@ -7,13 +7,26 @@ pub data Word { spelling_key: Text, meaning: Text }
 
 pub Word is Ordered
 
-// Case is ignored in the spelling but not in the meaning, where it can be all that tells "Turkey"
-// from "turkey". Phones type an apostrophe as ’, or as ‘ at the start of a word.
+// Case and the forms of a character are ignored in the spelling but not in the meaning, where they
+// can be all that tells "Turkey" from "turkey", or x² from x2.
 pub fn Word.new(spelling: Str, meaning: Str) -> Word {
   claim result.meaning == tidy(meaning)
 
-  plain_spelling = tidy(spelling).replace("’", "'").replace("‘", "'").replace("ʼ", "'")
-  Word { spelling_key: unicode.name_key(plain_spelling), meaning: tidy(meaning) }
+  Word { spelling_key: unicode.name_key(plain_spelling(spelling)), meaning: tidy(meaning) }
+}
+
+// Phones type an apostrophe as ’, or as ‘ at the start of a word. Dictionaries print several kinds
+// of hyphen, and Korean keyboards have a mode for full-width letters.
+fn plain_spelling(spelling: Str) -> Text {
+  var plain = ""
+  for c in unicode.nfkc(tidy(spelling)).chars {
+    plain.push_char(match c {
+      '‘' | '’' | 'ʼ' => '\''
+      else => if unicode.category(c) is :dash_punctuation { '-' } else { c }
+    })
+  }
+
+  plain
 }
 
 // Removes the differences that a reader can't see: extra spaces, the invisible characters that come
