@@ -39,6 +39,20 @@ test "a note in a column with no name is noticed, and an empty column isn't" {
   expect deck.ignored_columns == ["unnamed"]
 }
 
+test "a blank row is skipped, above the headings too, and however many cells it has" {
+  blank = each("  \n", ",,\n", ",,,,,\n")
+  expect refusal(blank + header + "pear,배,recall,0,,\n" + blank) == "accepted"
+}
+
+test "columns that are ignored may share a heading" {
+  deck = parse("example,Example," + header + "a ripe pear,a pear tree,pear,배,recall,0,,")
+  expect deck.ignored_columns == ["example"]
+}
+
+test "a hint with nothing to see is no hint" {
+  expect parse(header + "pear,배,recall,0,,\u{200b}").cards[0].hint.is_empty()
+}
+
 test "a deck may have no cards" { expect parse(header).cards.is_empty() }
 
 test "a bad row is refused with its line" {
