@@ -53,6 +53,50 @@ test "a hint with nothing to see is no hint" {
   expect parse(header + "pear,배,recall,0,,\u{200b}").cards[0].hint.is_empty()
 }
 
+table Blank  | text: Str {
+  empty      | ""
+  spaces     | " \u{a0}"
+  zero_width | "\u{200b}"
+}
+
+type Heading = note | example
+
+data BlankRow { at: u8, cells: List<Blank> }
+data OtherColumn { at: u8, heading: Heading? }
+
+test "blank rows, other columns and blank hints never change a deck's cards" (
+  blank_rows: List<BlankRow>,
+  others: List<OtherColumn>,
+  no_hint: Blank,
+) {
+  plain = header + "bank,은행,recall,8,2027-03-02,돈\npear,배,reading,0,,"
+  var rows = csv.rows(plain + no_hint.text, ',')
+  for other in others {
+    at = Int(other.at) % (rows[0].size + 1)
+    rows[0].insert(at, other.heading?.name else "")
+    for edit row in rows[1..] { row.insert(at, "x") }
+  }
+
+  for blank in blank_rows {
+    rows.insert(Int(blank.at) % (rows.size + 1), blank.cells.map(cell => copy cell.text))
+  }
+
+  deck = parse(rows.map(row => row.join(",")).join("\n"))
+  expect deck.cards == parse(plain).cards
+  expect Set.of(deck.ignored_columns)
+    == Set.of(others.map(other => copy (other.heading?.name else "unnamed")))
+}
+
+test "two columns with the heading of one that's needed are refused" {
+  expect refusal("Hint," + header + "fruit,pear,배,recall,0,,")
+    == "line 1: two columns have the same name"
+}
+
+test "a row that lacks a cell is refused" {
+  expect refusal(header + "pear,배,recall,0,")
+    == "line 2: a row has a different number of cells than the header"
+}
+
 test "a deck may have no cards" { expect parse(header).cards.is_empty() }
 
 test "a bad row is refused with its line" {
