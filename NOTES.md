@@ -45,12 +45,13 @@
 - Every day of the week takes reviews, and no review is brought forward to fill a quiet day.
 - An overdue word that moves to the start counts as postponed. So does a never-studied word that
   doesn't fit on the first day.
-- A hint that's on several cards of a word is reported once, with their skills.
+- A hint that's on several cards of a word, in exactly the same characters, is reported once, with
+  their skills. A hint with nothing visible in it isn't reported.
 - One bad file stops the whole import, and the first mistake in each file is reported. A file that
   isn't `.csv` is a mistake unless it's hidden, and so are two files whose names differ only in case.
   A file name that isn't UTF-8 is refused. So is a folder with no decks, but a deck with no cards is
   fine.
 - Headings and skills may be in any case, and blank rows are skipped. Other columns are ignored, and
-  the summary names those that hold something.
+  the summary names those that hold something. A column that's needed can't appear twice.
 - An import is refused if its reviews would run past 9999-12-31.
 - Only the user who ran the command can read the results, since they hold students' personal hints.

@@ -35,20 +35,20 @@ pub fn parse(bytes: [u8]) -> Deck {
   }
 }
 
-fn parse_rows(text: Str) -> Deck {
-  var reader = csv.named_reader(text, ',')
-  reader.rename_columns(name => name.trim().lower_ascii())
-  missing = columns.filter(name => not reader.names.has(name))
-  if not missing.is_empty() {
-    fail InvalidDeck { message: "the first row lacks these columns: {missing.join(", ")}" }
-  }
+type Row { line: Int, headings: [Text], cells: [Text] } where cells.size == headings.size
 
+// csv.named_reader would refuse a short blank row, and a repeated heading that isn't needed.
+fn parse_rows(text: Str) -> Deck {
+  var reader = csv.reader(text, ',')
+  headings = read_headings(edit reader)
   var cards = List<Card>(), ignored_columns = Set<Text>()
-  while reader.next() {
-    // A spreadsheet saves a row that was cleared as a line of commas.
-    if reader.row.all(cell => cell.is_blank()) { continue }
-    cards.push(parse_card(reader))
-    for at, name in reader.names {
+  while next_filled_row(edit reader) {
+    if reader.row.size != headings.size {
+      fail csv.ParseError { line: reader.line, kind: :wrong_cell_count }
+    }
+
+    cards.push(parse_card(Row { line: reader.line, headings, cells: reader.row }))
+    for at, name in headings {
       if columns.has(name) or reader.row[at].is_blank() { continue }
       ignored_columns.add(if name.is_empty() { "unnamed" } else { name })
     }
@@ -57,7 +57,35 @@ fn parse_rows(text: Str) -> Deck {
   Deck { cards, ignored_columns: ignored_columns.keys() }
 }
 
-fn parse_card(row: csv.Reader) -> Card {
+fn read_headings(edit reader: csv.Reader) -> List<Text> {
+  headings: List<Text> = if next_filled_row(edit reader) {
+    reader.row.map(name => name.trim().lower_ascii())
+  } else {
+    []
+  }
+
+  missing = columns.filter(name => not headings.has(name))
+  if not missing.is_empty() {
+    fail InvalidDeck { message: "the first row lacks these columns: {missing.join(", ")}" }
+  }
+
+  if columns.any(name => headings.count(heading => heading == name) > 1) {
+    fail csv.ParseError { line: reader.line, kind: :duplicate_column }
+  }
+
+  headings
+}
+
+// A spreadsheet saves a row that was cleared as a line of commas.
+fn next_filled_row(edit reader: csv.Reader) -> Bool {
+  while reader.next() {
+    if not reader.row.all(cell => cell.is_blank()) { return true }
+  }
+
+  false
+}
+
+fn parse_card(row: Row) -> Card {
   spelling = words.tidy(cell(row, "word"))
   word = Word(spelling, cell(row, "meaning"))
   if spelling.is_empty() { fail invalid_row(row, "word can't be blank") }
@@ -75,15 +103,24 @@ fn parse_card(row: csv.Reader) -> Card {
     fail invalid_row(row, "due must be a date such as 2027-03-02, or blank if interval_days is 0")
   }
 
-  Card { word, spelling, skill, earned_days, due, hint: cell(row, "hint") }
+  hint = cell(row, "hint")
+  Card {
+    word,
+    spelling,
+    skill,
+    earned_days,
+    due,
+    hint: if words.tidy(hint).is_empty() { "" } else { hint },
+  }
 }
 
 fn parse_days(text: Str) -> Days? { Days.of(try text.to_int()) }
 
-fn cell(row: csv.Reader, column: Str) -> Text {
-  unicode.trim(row.get(column) else panic("the deck's columns have been checked"))
+fn cell(row: Row, column: Str) -> Text {
+  at = row.headings.find(column) else panic("the deck's columns have been checked")
+  unicode.trim(row.cells[at])
 }
 
-fn invalid_row(row: csv.Reader, problem: Str) -> InvalidDeck {
+fn invalid_row(row: Row, problem: Str) -> InvalidDeck {
   InvalidDeck { message: "line {row.line}: {problem}" }
 }

@@ -63,7 +63,7 @@ test "any text arrives tidied, unless the word or its meaning is blank" (typed: 
   written = Cells {
     spelling: tidy(typed.spelling),
     meaning: tidy(typed.meaning),
-    hint: unicode.trim(typed.hint),
+    hint: if tidy(typed.hint).is_empty() { "" } else { unicode.trim(typed.hint) },
   }
 
   scenarios.run(main.main, autostart: false, () => {
