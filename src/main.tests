@@ -59,6 +59,14 @@ test "the summary names the columns that were ignored" with scenarios {
   })
 }
 
+test "a student whose name looks like a date keeps it in a teacher's files" with scenarios {
+  with_sample(() => {
+    write_file("decks/Jun2.csv", header + "pear,배,recall,1,2027-03-01,fruit")
+    expect run_command("decks --out out {limits}").exit_code == 0
+    expect lines_of("out/{each("postponements", "lost_hints")}.csv")[1].contains("'Jun2")
+  })
+}
+
 test "nothing is written unless every deck can be imported" with scenarios {
   with_sample(() => {
     write_file("decks/a.csv", header + "pear,,recall,0,,")

@@ -44,3 +44,10 @@ test "the teacher's files have nothing that a spreadsheet would run" {
     "민지|1|'-less|없는, 부족한|listening recall|'=1+1",
   ]
 }
+
+test "text that a spreadsheet would turn into a date is marked" {
+  rows: List<Str> = ["May 5,5월 5일,recall,1,2027-03-01,MAY5"]
+  expect sheet_for("postponements.csv", rows)[1]
+    == "민지|1|'May 5|'5월 5일|1|2027-03-01|2027-03-02|1|overdue"
+  expect sheet_for("lost_hints.csv", rows)[1] == "민지|1|'May 5|'5월 5일|recall|'MAY5"
+}
