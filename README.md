@@ -31,8 +31,9 @@ It creates the `--out` folder, which mustn't exist yet, with four files.
 | `postponements.csv` | a teacher | review that was put off, with both dates and the reason |
 | `lost_hints.csv` | a teacher | personal hint, since the app has no place for them |
 
-The teacher's files are made for Excel, with a `'` before any text that it would run or alter. The
-app's files hold what students typed with no such mark, so don't open those in a spreadsheet.
+The teacher's files are made for Excel, with a `'` before any text that it might run or alter, which
+includes most text with a digit. The app's files hold what students typed with no such mark, so
+don't open those in a spreadsheet.
 
 It exits with 1 if a deck has a mistake, 2 for a wrong option or input that can't be read, and 3 if
 the results can't be saved.

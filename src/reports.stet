@@ -10,6 +10,9 @@ import ./words { Word }
 // Excel needs this to read Hangul.
 const byte_order_mark = "\u{feff}"
 
+// With :words, a spreadsheet would still turn a name such as Jun2 into a date.
+const typed_text: csv.ColumnFormat = :codes
+
 // Returns each file's name and contents. The first two are for the class app, and hold each cell
 // exactly. The others are for a teacher's spreadsheet, where a hint mustn't run as a formula.
 pub fn files(deck: ClassDeck, students: [Student], boxes: Boxes) -> List<(Text, Text)> {
@@ -72,7 +75,7 @@ fn postponements_csv(deck: ClassDeck, students: [Student]) -> Text {
 }
 
 fn lost_hints_csv(deck: ClassDeck, students: [Student]) -> Text {
-  var sheet = csv.Writer.for_people(',', subject_formats + [:words, :words])
+  var sheet = csv.Writer.for_people(',', subject_formats + [:words, typed_text])
   sheet.write_row(subject_columns + ["skills", "hint"])
   for student in students {
     for lost in student.lost_hints {
@@ -85,7 +88,7 @@ fn lost_hints_csv(deck: ClassDeck, students: [Student]) -> Text {
 
 // A row about a student's word begins with these cells.
 const subject_columns: List<Text> = ["student", "word_id", "word", "meaning"]
-const subject_formats: List<csv.ColumnFormat> = [:words, :general, :words, :words]
+const subject_formats: List<csv.ColumnFormat> = [typed_text, :general, typed_text, typed_text]
 
 fn subject(deck: ClassDeck, student: Student, word: Word) -> List<Text> {
   entry = deck.entries.get(word) else panic("the class deck has every student's words")
