@@ -65,6 +65,12 @@ fn remove_unseen(text: Str) -> Text {
 
 // People type a Hangul filler or an empty braille cell where an app won't take a space.
 fn is_gap(c: Char) -> Bool {
+  // `as_seen` relies on this too, so it mustn't miss a space, or take in anything that shows.
+  claim if c.is_space() { result }
+  claim if result {
+    c.is_space() or unicode.is_default_ignorable_spec(Int(c)) or c == '\u{2800}'
+  }
+
   c.is_space() or c is '\u{115f}' | '\u{3164}' | '\u{ffa0}' | '\u{2800}'
 }
 
@@ -84,7 +90,8 @@ fn changes_look(c: Char, previous: Char) -> Bool {
   is_modifier and match previous {
     '0'..='9' | '#' | '*' => c == '\u{fe0f}'  // That makes the emoji of a key.
     '©' | '®' => true
-    else => previous > '\u{36f}' and unicode.script(previous) is not :hangul  // Latin ends there.
+    '\u{0}'..='\u{36f}' => false  // These include English letters and their accents.
+    else => unicode.script(previous) is not :hangul
   }
 }
 
