@@ -14,7 +14,17 @@
 - **Does the daily limit cover repeats?** Here it counts each word's first review in the class app.
   What comes after depends on the student's answers, and is up to the app.
 - **Are two wordings of a meaning one meaning?** The program can't tell, so `은행` and `은행(금융)`
-  stay separate words. A teacher can make the decks agree, and import them again.
+  stay separate words, and so do `~하다` and `～하다`. Each gets a box from its own cards. A teacher
+  can make the decks agree, and import them again.
+- **Should a well-known word with one never-studied card go first on a full day?** Here it does, as
+  it has earned 0 days. With 600 such words and a limit of 20, a word that earned 1 day waits 30. The
+  other choice is to queue them with the words that were never studied at all.
+- **Should a hint that looks like rows of a deck be refused?** Here it isn't, since it's valid CSV. But
+  if a deck is typed by hand, a `"` that opens one hint and a `"` that ends a later one turn the cards
+  between them into one hint, with no warning. They then only show in `lost_hints.csv`.
+- **Should hidden files be named in the summary?** Here they're skipped in silence, as systems leave
+  many. So `.J.csv`, or the stand-in for a deck that iCloud hasn't downloaded, leaves a student out,
+  and only the count of students shows it.
 
 ## Rules that must always hold
 1. My word never gets a longer interval than its weakest card earned, unless it's in the first box.

@@ -57,9 +57,9 @@ For each student:
 
 For the class:
 - The class deck has every card's word and no other, and no two words share an id.
-- Two meanings of a spelling are one word exactly when they have the same characters and gaps, apart
-  from extra spaces, Unicode forms and the invisible characters in [NOTES.md](NOTES.md). Tidying
-  drops nothing but spaces and characters that Unicode calls invisible.
+- Two meanings of a spelling are one word exactly when they have the same visible characters, gaps
+  and joiners, such as the one inside an emoji. Extra spaces, other invisible characters and how an
+  accent or a Hangul syllable is stored make no difference. No visible character is dropped.
 - The reports are given that deck and every student who was read, scheduled with the command's own
   options. Saving those reports is the only step that writes a file, and it only runs once `--out`
   has been found to be outside the folder of old decks.
@@ -71,11 +71,13 @@ The proofs rely on the claims of Stet's own libraries, and don't rule out a cras
 - Writing the lists as CSV. A plain model checks all four files and the summary on generated decks,
   and generated text is followed from a deck into each file.
 - Which spellings count as the same, and which of them the class deck shows.
+- Which invisible characters are kept as joiners, and which count as a gap. Every one in Unicode is
+  tried on English and Korean text.
 - Which word goes first on a full day, the missing skills, the number of students for each word, and
   the order of rows.
 - That the four files appear together or not at all, through simulated kills, power cuts, disk
   failures and simultaneous runs, and that only their owner can read them.
-- Size: 200 students with 6,000 cards each take about 2 seconds and 600 MB.
+- Size: 200 students with 6,000 cards each take a few seconds and about 600 MB.
 
 ## What's checked at run time
 - Whether `--out` is inside the folder of old decks, even through a link.
