@@ -1,24 +1,7 @@
 # Notes
 
 ## Open questions
-- **What do the old decks export, and what does the class app import?** The spec names no formats.
-  This program reads one CSV file for each student, and writes CSV files.
-- **Should a missing card count as the weakest?** If a student has only reading and recall cards for
-  a word, the weaker of those two decides. Otherwise a student who never made listening cards would
-  lose all progress. The missing skill is shown beside the word's box. A card that exists but was
-  never studied does count, and puts the word in the first box.
-- **May a first review be further off than its box's interval?** Here it may. A word that earned 90
-  days keeps its old date in a 30-day box, since pulling all such words forward would make a pileup.
-- **May a postponement make a word wait longer than its weakest card earned?** Here it may, once. The
-  rule about intervals is taken to be about the box, as the daily limit couldn't be kept otherwise.
-- **Does the daily limit cover repeats?** Here it counts each word's first review in the class app.
-  What comes after depends on the student's answers, and is up to the app.
-- **Are two wordings of a meaning one meaning?** The program can't tell, so `은행` and `은행(금융)`
-  stay separate words, and so do `~하다` and `～하다`. Each gets a box from its own cards. A teacher
-  can make the decks agree, and import them again.
-- **Should a well-known word with one never-studied card go first on a full day?** Here it does, as
-  it has earned 0 days. With 600 such words and a limit of 20, a word that earned 1 day waits 30. The
-  other choice is to queue them with the words that were never studied at all.
+- **Are `~하다` and `～하다` one meaning?** Here they stay separate words.
 - **Should a hint that looks like rows of a deck be refused?** Here it isn't, since it's valid CSV. But
   if a deck is typed by hand, a `"` that opens one hint and a `"` that ends a later one turn the cards
   between them into one hint, with no warning. They then only show in `lost_hints.csv`.
@@ -37,6 +20,9 @@
 8. The old decks are never changed, and the new files appear all together or not at all.
 
 ## Other rules
+- The old decks and the results are CSV files, in the formats that README.md gives.
+- The program never guesses that two wordings are one meaning, so `은행` and `은행(금융)` stay separate
+  words, each with a box from its own cards. A teacher can make the decks agree, and import again.
 - Two cards are for the same word if their spellings and meanings match. Extra spaces, invisible
   characters and how an accent or a Hangul syllable is stored never count. Case, full-width and
   similar forms, and the shape of a dash or an apostrophe (' ‘ ’ ʼ) count only in the meaning.
@@ -48,10 +34,19 @@
   characters such as ' to ’.
 - Word ids follow the deck's sorted order, so they can change if the decks do.
 - If a student has two cards for one skill of a word, both count.
+- A missing card isn't the weakest: the cards that a student has decide, and the missing skill is
+  shown beside the word's box. A card that was never studied does count, and puts its word in the
+  first box.
 - A word's first review is wanted on the earliest date of its cards, but no further after the start
   than its weakest card earned. So a word with a card that was never studied is wanted by the start.
-- On a full day, studied words go before never-studied ones. Then comes the shorter earned interval,
-  then the earlier date, and then the deck's order.
+- A strong word keeps its old date, even beyond its box's interval. So one that earned 90 days may
+  wait that long in a 30-day box.
+- On a full day, the word with the shortest interval among its studied cards goes first. Those are
+  the cards with a date, even with an interval of 0. A tie goes to the word that was wanted earlier,
+  and then by the deck's order. Words that were never studied at all go last.
+- A postponement may make a word wait longer than its weakest card earned, once. Rule 1 is about the
+  box.
+- The daily limit counts only each word's first review in the class app. Repeats are up to the app.
 - Every day of the week takes reviews, and no review is brought forward to fill a quiet day.
 - An overdue word that moves to the start counts as postponed. So does a never-studied word that
   doesn't fit on the first day.
