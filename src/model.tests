@@ -81,7 +81,8 @@ fn due_days(cards: [Card], limit: Int) -> Map<Word, Int> {
       words_in(cards).filter(word => not due.has(word) and wanted(of_word(cards, word)) <= day)
     most_urgent_first = waiting.sorted_by(word => {
       own = of_word(cards, word)
-      (own.all(card => card.study is none), weakest(own), wanted(own))
+      studied_intervals = own.filter_map(card => card.study).map(study => Int(study.interval))
+      (studied_intervals.min() else Int.max_value(), wanted(own))
     })
 
     for word in most_urgent_first.first_items(limit) { due[word] = day }

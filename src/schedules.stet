@@ -82,10 +82,11 @@ fn queue_words(cards: [Card], start: Date) -> List<MapEntry<Word, Standing>> {
   queue
 }
 
-// Words with a lower key choose their day first. A delay harms a weak word most, but a word that
+// Words with a lower key choose their day first. A delay harms a weak word most, but a card that
 // was never studied has nothing to forget.
 fn priority(word: Word, standing: Standing, start: Date) -> (Bool, Int, Date, Word) {
-  (standing.earliest_due is none, standing.weakest_days, standing.wanted_day(start), word)
+  studied_days = standing.weakest_studied_days
+  (studied_days is none, studied_days else 0, standing.wanted_day(start), word)
 }
 
 // After the start and every old date, the calendar still has a day for each card.

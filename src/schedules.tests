@@ -60,4 +60,34 @@ test "weak words go first on a full day, and words that were never studied go la
     ]
 }
 
+test "a card that was never studied doesn't take a strong word past a weak one" {
+  expect outline(reviews_for(1, [
+    "ant,개미,recall,90,2027-05-01,",
+    "ant,개미,listening,0,,",
+    "bee,벌,recall,60,2027-04-10,",
+    "bee,벌,listening,0,,",
+    "cat,고양이,recall,1,2027-03-01,",
+  ])) == ["cat 0 2027-03-02", "bee 0 2027-03-03", "ant 0 2027-03-04"]
+}
+
+test "a card with a date was studied, even if its interval is 0" {
+  expect outline(reviews_for(1, [
+    "ant,개미,recall,0,,",
+    "dog,개,recall,2,2027-02-20,",
+    "dog,개,listening,0,,",
+    "eel,장어,recall,5,2027-03-02,",
+    "fox,여우,recall,90,2027-05-01,",
+    "fox,여우,listening,0,2027-03-02,",
+  ])) == ["fox 0 2027-03-02", "dog 0 2027-03-03", "eel 1 2027-03-04", "ant 0 2027-03-05"]
+}
+
+test "a card that was never studied doesn't break a tie" {
+  expect outline(reviews_for(1, [
+    "ant,개미,recall,3,2027-03-02,",
+    "bee,벌,recall,3,2027-03-02,",
+    "bee,벌,listening,0,,",
+    "cat,고양이,recall,3,2027-03-01,",
+  ])) == ["cat 1 2027-03-02", "ant 1 2027-03-03", "bee 0 2027-03-04"]
+}
+
 test "an empty deck has no reviews" { expect reviews_for(1, []).is_empty() }

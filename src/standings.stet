@@ -5,7 +5,9 @@ import ./words { Word }
 
 pub data Standing {
   weakest_days: Days,
-  earliest_due: Date?,  // This is none if no card for the word was ever studied.
+  // These two are none if no card for the word was ever studied.
+  weakest_studied_days: Days?,
+  earliest_due: Date?,
   missing_skills: List<Skill>,
 }
 
@@ -21,6 +23,7 @@ pub fn merge(cards: [Card]) -> Map<Word, Standing> {
 
     edit standing = standings.get_or_insert(card.word, Standing {
       weakest_days: card.earned_days,
+      weakest_studied_days: none,
       earliest_due: none,
       missing_skills: Skill.all,
     })
@@ -28,6 +31,8 @@ pub fn merge(cards: [Card]) -> Map<Word, Standing> {
     standing.weakest_days = min(standing.weakest_days, card.earned_days)
     standing.missing_skills.retain(skill => skill != card.skill)
     if card.due is some(due) {
+      standing.weakest_studied_days =
+        min(standing.weakest_studied_days else card.earned_days, card.earned_days)
       standing.earliest_due = min(standing.earliest_due else due, due)
     }
   }

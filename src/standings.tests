@@ -9,8 +9,12 @@ test "the weakest card and the earliest date decide, even if they're different c
   ]))
 
   expect standings.size == 2
-  expect standings.get(Word("bank", "은행"))
-    == Standing { weakest_days: 6, earliest_due: date("2027-03-03"), missing_skills: [] }
+  expect standings.get(Word("bank", "은행")) == Standing {
+    weakest_days: 6,
+    weakest_studied_days: 6,
+    earliest_due: date("2027-03-03"),
+    missing_skills: [],
+  }
 }
 
 test "a card that was never studied counts, and a missing one doesn't" {
@@ -25,7 +29,8 @@ test "a card that was never studied counts, and a missing one doesn't" {
 }
 
 fn wanted(weakest_days: Days, due: Str) -> Text {
-  standing = Standing { weakest_days, earliest_due: Date.parse(due), missing_skills: [] }
+  [standing] =
+    merge(cards(["pear,배,recall,{weakest_days},{due},"])).values() else panic("there's one word")
   "{standing.wanted_day(date("2027-03-02"))}"
 }
 
