@@ -22,6 +22,15 @@ fn refusal(exit_code: Int, message: Str) -> CommandResult {
   CommandResult { exit_code, stderr: "classboxes: {message}\n" }
 }
 
+// Imports a folder of these files, and expects it to be refused with nothing written.
+fn expect_refused(files: [(Str, Text)], message: Str) {
+  scenarios.run(main, autostart: false, () => {
+    for (name, contents) in files { write_file("decks/{name}", contents) }
+    expect run_command("decks --out out {limits}") == refusal(1, message)
+    expect read_file("out/deck.csv") is none
+  })
+}
+
 test "imports the sample decks" with scenarios {
   with_sample(() => {
     expect run_command("decks --out out {limits}") == CommandResult {
@@ -79,6 +88,16 @@ test "nothing is written unless every deck can be imported" with scenarios {
 
     expect read_file("out/deck.csv") is none
   })
+}
+
+test "a deck whose Hangul was saved as question marks is refused" with scenarios {
+  expect_refused(
+    [
+      ("Jun.csv", header + "ant,개미,recall,8,2027-03-05,\n"),
+      ("Mina.csv", header + "bat,??,recall,40,2027-03-20,\nbat,??,recall,1,2027-03-02,\n"),
+    ],
+    "Mina.csv: line 2: meaning has ?? and no Hangul; save the original again as \"CSV UTF-8\"",
+  )
 }
 
 test "reviews that don't fit in the calendar are refused" with scenarios {
