@@ -21,6 +21,14 @@ for each card. It needs these six columns, in any order.
 `skill` is `listening`, `reading` or `recall`. A card that was never studied has an interval of 0
 and no date.
 
+## Damaged decks
+These are refused like any other mistake in a deck: the file is named, and nothing is written.
+
+- **Hangul that was saved as question marks.** A meaning is refused if it holds `??` and has only
+  ASCII characters, once extra spaces and invisible characters are set aside, as in `v. ???`. The
+  meanings `?` and `뭐라고??` are valid, and spellings and hints aren't checked. So the damage is
+  missed in a deck where no meaning had two syllables in a row.
+
 ## What it writes
 It creates the `--out` folder, which mustn't exist yet, with four files.
 

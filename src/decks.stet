@@ -87,9 +87,13 @@ fn next_filled_row(edit reader: csv.Reader) -> Bool {
 
 fn parse_card(row: Row) -> Card {
   spelling = words.tidy(cell(row, "word"))
-  word = Word(spelling, cell(row, "meaning"))
+  meaning = cell(row, "meaning")
+  word = Word(spelling, meaning)
   if spelling.is_empty() { fail invalid_row(row, "word can't be blank") }
   if word.meaning.is_empty() { fail invalid_row(row, "meaning can't be blank") }
+  if word.meaning.contains("??") and words.tidy(meaning).is_ascii() {
+    fail invalid_row(row, "meaning has ?? and no Hangul; save the original again as \"CSV UTF-8\"")
+  }
 
   skill = Skill.from_name(cell(row, "skill").lower_ascii())
     else fail invalid_row(row, "skill must be listening, reading or recall")

@@ -58,16 +58,16 @@ test "awkward text arrives exactly as it was typed" with scenarios {
   })
 }
 
-test "any text arrives tidied, unless the word or its meaning is blank" (typed: Cells)
-    with scenarios {
+test "any text arrives tidied, unless it's blank or damaged" (typed: Cells) with scenarios {
   written = Cells {
     spelling: tidy(typed.spelling),
     meaning: tidy(typed.meaning),
     hint: if tidy(typed.hint).is_empty() { "" } else { unicode.trim(typed.hint) },
   }
 
+  is_damaged = written.meaning.is_ascii() and written.meaning.contains("??")
   scenarios.run(main.main, autostart: false, () => {
-    if written.spelling.is_empty() or written.meaning.is_empty() {
+    if written.spelling.is_empty() or written.meaning.is_empty() or is_damaged {
       expect import_card(typed) == 1
     } else {
       expect import_card(typed) == 0
