@@ -100,6 +100,20 @@ test "a deck whose Hangul was saved as question marks is refused" with scenarios
   )
 }
 
+test "a deck where two stray quotes swallow cards is refused" with scenarios {
+  rows = """
+    ant,개미,recall,8,2027-03-05,"tiny
+    bee,벌,recall,1,2027-03-02,
+    cat,고양이,recall,3,2027-03-03,about 12"
+
+    """
+
+  expect_refused(
+    [("Mina.csv", header + rows)],
+    "Mina.csv: line 2: a cell of several lines seems to hold a card; look for a stray \"",
+  )
+}
+
 test "reviews that don't fit in the calendar are refused" with scenarios {
   with_sample(() => {
     expect run_command("decks --out out --start 9999-12-31 --daily-limit 2")
