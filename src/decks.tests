@@ -1,6 +1,7 @@
 import ./samples { date, header }
 
 const lost_hangul = "meaning has ?? and no Hangul; save the original again as \"CSV UTF-8\""
+const swallowed_card = "a cell of several lines seems to hold a card; look for a stray \""
 
 fn refusal(deck: [u8]) -> Text {
   _ = parse(deck) catch e { return e.message }
@@ -175,6 +176,58 @@ test "question marks are refused beside a label or spaces, but not alone or besi
   expect refusal(header + "bat,{each("v. ???", "?\u{200e}?", "??\u{3000}?\u{feff}")},recall,0,,")
     == "line 2: {lost_hangul}"
   expect refusal(header + "what,{each("?", "? ?", "뭐라고??", "～??")},recall,0,,??") == "accepted"
+}
+
+type Column = Int where 0 <= it < 7
+type RowCount = Int where 1 <= it <= 3
+
+// With both quotes in one column, the deck is still valid CSV and its rows have the right size.
+data StrayQuotes { column: Column, first_row: RowCount, more_rows: RowCount }
+
+test "stray quotes in any column never swallow a card unnoticed" (
+  quotes: StrayQuotes,
+  skill: Skill,
+  earned_days: Days,
+  swaps: List<(Column, Column)>,
+  is_crlf: Bool,
+) {
+  card = "pear,배,{skill.name},{earned_days},2027-03-02,ripe,noun\n"
+  var rows = csv.rows(header.trim() + ",note\n" + card.repeat(7), ',')
+  for edit row in rows {
+    for (one, other) in swaps { row.swap(one, other) }
+  }
+
+  // If a card is only partly inside the quotes, they may part its skill from its interval.
+  parts_them = rows[0][..quotes.column].count(name => name is "skill" | "interval_days") == 1
+  last_row = quotes.first_row + quotes.more_rows + Int(parts_them)
+  rows[quotes.first_row][quotes.column].insert(0, "\"")
+  rows[last_row][quotes.column].add("\"")
+  expect refusal(rows.map(row => row.join(",")).join(if is_crlf { "\r\n" } else { "\n" }))
+    == "line {quotes.first_row + 1}: {swallowed_card}"
+}
+
+test "a stray quote in the headings doesn't swallow cards either" {
+  expect refusal(header.trim() + ",\"note\npear,배,recall,0,,,about 12\"")
+    == "line 1: {swallowed_card}"
+}
+
+test "a line looks like a card whatever its case, its spaces and the size of its number" {
+  line = each(" Recall\u{a0}, 12 ", "+7,x,READING", "listening,-1", "recall,9223372036854775808")
+  hint = each("{line}\n", "\r\n{line}")
+  expect refusal(header + "a,뜻,recall,0,,\"two\nlines\"\nb,뜻,recall,0,,\"{hint}\"")
+    == "line 4: {swallowed_card}"
+}
+
+test "other cells of several lines are valid, and so is any cell of one line" {
+  hint = each(
+    "weak at\nlistening, reading",
+    "listening,\n12",
+    "unit\nlistening 12, 13",
+    "unit\nrecall, 2.5, 2027-03-02, -,",
+    "test, listening, 12",
+  )
+
+  expect parse(header + "a,뜻,recall,0,,\"{hint}\"").cards.map(card => card.hint) == [hint]
 }
 
 test "a damaged deck is read or refused, without a panic" (position: u16, new_byte: u8?) {
