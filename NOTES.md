@@ -2,9 +2,6 @@
 
 ## Open questions
 - **Are `~하다` and `～하다` one meaning?** Here they stay separate words.
-- **Should a hint that looks like rows of a deck be refused?** Here it isn't, since it's valid CSV. But
-  if a deck is typed by hand, a `"` that opens one hint and a `"` that ends a later one turn the cards
-  between them into one hint, with no warning. They then only show in `lost_hints.csv`.
 - **Should hidden files be named in the summary?** Here they're skipped in silence, as systems leave
   many. So `.J.csv`, or the stand-in for a deck that iCloud hasn't downloaded, leaves a student out,
   and only the count of students shows it.
@@ -58,5 +55,7 @@
   fine.
 - Headings and skills may be in any case, and blank rows are skipped. Other columns are ignored, and
   the summary names those that hold something. A column that's needed can't appear twice.
+- The check for swallowed cards covers the headings too, and gives the line where the row begins. Its
+  lines end in LF or CR LF, and its whole numbers may have a sign and be of any size.
 - An import is refused if its reviews would run past 9999-12-31.
 - Only the user who ran the command can read the results, since they hold students' personal hints.

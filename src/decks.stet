@@ -79,10 +79,32 @@ fn read_headings(edit reader: csv.Reader) -> List<Text> {
 // A spreadsheet saves a row that was cleared as a line of commas.
 fn next_filled_row(edit reader: csv.Reader) -> Bool {
   while reader.next() {
+    if reader.row.any(cell => has_swallowed_card(cell)) {
+      fail InvalidDeck {
+        message: "line {reader.line}: a cell of several lines seems to hold a card; "
+          + "look for a stray \"",
+      }
+    }
+
     if not reader.row.all(cell => cell.is_blank()) { return true }
   }
 
   false
+}
+
+// Two stray quotes turn all the rows between them into one cell, which is still valid CSV.
+fn has_swallowed_card(cell: Str) -> Bool {
+  cell.has('\n') and cell.split('\n').any(line => {
+    pieces = line.split(',').map(piece => unicode.trim(piece))
+    pieces.any(piece => parse_skill(piece) is not none)
+      and pieces.any(piece => is_whole_number(piece))
+  })
+}
+
+// It may be too large for an Int.
+fn is_whole_number(text: Str) -> Bool {
+  digits = text.strip_prefix("+") else text.trim_prefix("-")
+  not digits.is_empty() and digits.bytes.all(byte => byte.is_digit())
 }
 
 fn parse_card(row: Row) -> Card {
@@ -95,7 +117,7 @@ fn parse_card(row: Row) -> Card {
     fail invalid_row(row, "meaning has ?? and no Hangul; save the original again as \"CSV UTF-8\"")
   }
 
-  skill = Skill.from_name(cell(row, "skill").lower_ascii())
+  skill = parse_skill(cell(row, "skill"))
     else fail invalid_row(row, "skill must be listening, reading or recall")
   earned_days = parse_days(cell(row, "interval_days"))
     else fail invalid_row(row, "interval_days must be a whole number, 0 or more")
@@ -117,6 +139,8 @@ fn parse_card(row: Row) -> Card {
     hint: if words.tidy(hint).is_empty() { "" } else { hint },
   }
 }
+
+fn parse_skill(text: Str) -> Skill? { Skill.from_name(text.lower_ascii()) }
 
 fn parse_days(text: Str) -> Days? { Days.of(try text.to_int()) }
 

@@ -58,6 +58,17 @@ test "awkward text arrives exactly as it was typed" with scenarios {
   })
 }
 
+fn looks_like_rows(cell: Str) -> Bool {
+  lines = cell.lower_ascii().split('\n').map(line => copy line)
+  lines.size > 1 and lines.any(line => {
+    pieces = line.split(',').map(piece => unicode.trim(piece))
+    pieces.any(piece => piece is "listening" | "reading" | "recall") and pieces.any(piece => {
+      sign = piece.bytes.filter(byte => not byte.is_digit())
+      piece.size > sign.size and piece.starts_with(sign) and sign is [] | ['+'] | ['-']
+    })
+  })
+}
+
 test "any text arrives tidied, unless it's blank or damaged" (typed: Cells) with scenarios {
   written = Cells {
     spelling: tidy(typed.spelling),
@@ -66,6 +77,9 @@ test "any text arrives tidied, unless it's blank or damaged" (typed: Cells) with
   }
 
   is_damaged = written.meaning.is_ascii() and written.meaning.contains("??")
+    or looks_like_rows(typed.spelling)
+    or looks_like_rows(typed.meaning)
+    or looks_like_rows(typed.hint)
   scenarios.run(main.main, autostart: false, () => {
     if written.spelling.is_empty() or written.meaning.is_empty() or is_damaged {
       expect import_card(typed) == 1
