@@ -114,6 +114,21 @@ test "a deck where two stray quotes swallow cards is refused" with scenarios {
   )
 }
 
+test "a hidden deck is refused" with scenarios {
+  deck = header + "ant,개미,recall,8,2027-03-05,\n"
+  expect_refused(
+    [("Mina.csv", deck), (".Jun.CSV", deck)],
+    ".Jun.CSV: it's hidden; take the dot off the start of its name, or move it out of the folder",
+  )
+}
+
+test "iCloud's stand-in for a deck is refused" with scenarios {
+  expect_refused(
+    [("Mina.csv", header + "ant,개미,recall,8,2027-03-05,\n"), (".Jun.csv.icloud", "stand-in\n")],
+    ".Jun.csv.icloud: it's only iCloud's stand-in; download the deck, or move it out of the folder",
+  )
+}
+
 test "reviews that don't fit in the calendar are refused" with scenarios {
   with_sample(() => {
     expect run_command("decks --out out --start 9999-12-31 --daily-limit 2")
