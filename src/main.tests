@@ -129,6 +129,35 @@ test "iCloud's stand-in for a deck is refused" with scenarios {
   )
 }
 
+test "what only resembles damage is imported" with scenarios {
+  rows = """
+    question mark,?,recall,8,2027-03-05,??
+    what,뭐라고??,recall,3,2027-03-03,"weak at
+    listening, reading"
+    bee,벌,recall,1,2027-03-02,"test, listening, 12"
+
+    """
+
+  scenarios.run(main, autostart: false, () => {
+    write_file("decks/Mina.csv", header + rows)
+    for name in ["._Mina.csv", ".DS_Store", ".~lock.Mina.csv#"] { write_file("decks/{name}", "x\n") }
+    expect run_command("decks --out out --start 2027-03-02 --daily-limit 5") == CommandResult {
+      stdout: """
+        Students: 1
+        Words in the class deck: 3
+        Spellings with several meanings: 0
+        Box intervals in days: 1,3,7,14,30
+        Reviews: 3
+        Reviews of words that lacked a skill: 3
+        Postponed reviews: 0
+        Longest postponement in days: 0
+        Lost hints: 3
+
+        """,
+    }
+  })
+}
+
 test "reviews that don't fit in the calendar are refused" with scenarios {
   with_sample(() => {
     expect run_command("decks --out out --start 9999-12-31 --daily-limit 2")
