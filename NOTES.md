@@ -2,9 +2,6 @@
 
 ## Open questions
 - **Are `~하다` and `～하다` one meaning?** Here they stay separate words.
-- **Should hidden files be named in the summary?** Here they're skipped in silence, as systems leave
-  many. So `.J.csv`, or the stand-in for a deck that iCloud hasn't downloaded, leaves a student out,
-  and only the count of students shows it.
 
 ## Rules that must always hold
 1. My word never gets a longer interval than its weakest card earned, unless it's in the first box.
@@ -50,9 +47,8 @@
 - A hint that's on several cards of a word, in exactly the same characters, is reported once, with
   their skills. A hint with nothing visible in it isn't reported.
 - One bad file stops the whole import, and the first mistake in each file is reported. A file that
-  isn't `.csv` is a mistake unless it's hidden, and so are two files whose names differ only in case.
-  A file name that isn't UTF-8 is refused. So is a folder with no decks, but a deck with no cards is
-  fine.
+  isn't hidden is a mistake unless it's `.csv` and its name is UTF-8, and so are two files whose names
+  differ only in case. A folder with no decks is refused, but a deck with no cards is fine.
 - Headings and skills may be in any case, and blank rows are skipped. Other columns are ignored, and
   the summary names those that hold something. A column that's needed can't appear twice.
 - The check for swallowed cards covers the headings too, and gives the line where the row begins. Its

@@ -33,6 +33,10 @@ These are refused like any other mistake in a deck: the file is named, and nothi
   and spaces around a piece are ignored. So a real hint of several lines with `listening, 12` on one
   is refused too, and has to be reworded. Other cells of several lines are valid, so the damage is
   missed if no line between the quotes has both a card's skill and its interval.
+- **A hidden deck.** A hidden file is refused if its name ends in `.csv`, or in `.csv.icloud` as
+  iCloud's stand-ins do, in any case. Rename it, download it, or move it out of the folder. Names
+  that begin with `._`, and all other hidden files, are skipped in silence, so `._Jun.csv` or
+  `.Jun.xlsx` still leaves a student out.
 
 ## What it writes
 It creates the `--out` folder, which mustn't exist yet, with four files.

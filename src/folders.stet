@@ -18,7 +18,10 @@ pub fn read_decks(folder: Path) -> List<StudentDeck> {
 
   var found = List<StudentDeck>(), problems = List<Text>(), file_by_student = Map<Text, Text>()
   for file in io.list_names(folder) {
-    if file.starts_with(".") { continue }
+    if file.starts_with(".") {
+      if hidden_deck_problem(file) is some(problem) { problems.push("{file}: {problem}") }
+      continue
+    }
 
     // Unzipping an archive from Korean Windows can leave such names.
     if system.raw_name_bytes(file).utf8() is none {
@@ -47,6 +50,20 @@ pub fn read_decks(folder: Path) -> List<StudentDeck> {
 
   if not problems.is_empty() { fail InvalidFiles { problems } }
   found.sorted_by(item => item.student)
+}
+
+// Returns none for a hidden file that isn't a student's deck.
+fn hidden_deck_problem(file: Str) -> Text? {
+  name = file.lower_ascii()
+  if name.starts_with("._") {
+    none  // That's where a Mac keeps another file's attributes.
+  } else if name.ends_with(".csv") {
+    "it's hidden; take the dot off the start of its name, or move it out of the folder"
+  } else if name.ends_with(".csv.icloud") {
+    "it's only iCloud's stand-in; download the deck, or move it out of the folder"
+  } else {
+    none
+  }
 }
 
 fn student_name(file: Str) -> Text? {

@@ -140,7 +140,10 @@ test "what only resembles damage is imported" with scenarios {
 
   scenarios.run(main, autostart: false, () => {
     write_file("decks/Mina.csv", header + rows)
-    for name in ["._Mina.csv", ".DS_Store", ".~lock.Mina.csv#"] { write_file("decks/{name}", "x\n") }
+    for name in ["._Mina.csv", ".DS_Store", ".~lock.Mina.csv#"] {
+      write_file("decks/{name}", "x\n")
+    }
+
     expect run_command("decks --out out --start 2027-03-02 --daily-limit 5") == CommandResult {
       stdout: """
         Students: 1
