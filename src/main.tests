@@ -161,6 +161,43 @@ test "what only resembles damage is imported" with scenarios {
   })
 }
 
+test "look-alike tildes and apostrophes, or a pasted U+FFFC, don't split a word" with scenarios {
+  rows = """
+    look at,~을 보다,recall,40,2027-03-20,
+    look at,～을 보다,listening,1,2027-03-02,
+    look at,∼을 보다\u{fffc},reading,8,2027-03-04,
+    don't,하지 마,recall,40,2027-03-20,
+    don`t,하지 마,listening,3,2027-03-03,
+    don´t,하지 마,reading,8,2027-03-04,
+
+    """
+
+  scenarios.run(main, autostart: false, () => {
+    write_file("decks/Mina.csv", header + rows)
+    write_file("decks/Jun.csv", header + "look at,〜을 보다,recall,8,2027-03-05,\n")
+    expect run_command("decks --out out --start 2027-03-02 --daily-limit 5") == CommandResult {
+      stdout: """
+        Students: 2
+        Words in the class deck: 2
+        Spellings with several meanings: 0
+        Box intervals in days: 1,3,7,14,30
+        Reviews: 3
+        Reviews of words that lacked a skill: 1
+        Postponed reviews: 0
+        Longest postponement in days: 0
+        Lost hints: 0
+
+        """,
+    }
+
+    expect lines_of("out/progress.csv")[1..] == [
+      "Jun,2,look at,~을 보다,3,7,2027-03-05,listening reading",
+      "Mina,1,don't,하지 마,2,3,2027-03-03,",
+      "Mina,2,look at,~을 보다,1,1,2027-03-02,",
+    ]
+  })
+}
+
 test "reviews that don't fit in the calendar are refused" with scenarios {
   with_sample(() => {
     expect run_command("decks --out out --start 9999-12-31 --daily-limit 2")
