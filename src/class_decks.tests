@@ -37,11 +37,19 @@ test "a tie in capitals goes to the plain apostrophe" {
     == ["1 o'clock 시 1"]
 }
 
-type Apostrophe = Int where 0 <= it < 4
+test "an apostrophe of any shape beats a backtick or an accent in a tie" {
+  apostrophe = each("'", "’")
+  accent = each("`", "´", "\u{ff40}")
+  expect outline(ClassDeck([
+    deck(["o{accent}clock,시,recall,0,,", "o{apostrophe}clock,시,reading,0,,"]),
+  ])) == ["1 o{apostrophe}clock 시 1"]
+}
+
+type Apostrophe = Int where 0 <= it < 7
 data Typing { apostrophe: Apostrophe, capitals: [Bool; 3] }
 
 fn Typing.spelling(self) -> Text {
-  var spelling: Text = ["'", "‘", "’", "ʼ"][@apostrophe]
+  var spelling: Text = ["'", "‘", "’", "ʼ", "`", "´", "\u{ff40}"][@apostrophe]
   for at, letter in "tÿs".char_list() {
     spelling.push_char(if @capitals[at] { unicode.upper_char(letter) } else { letter })
   }
@@ -63,6 +71,11 @@ test "no spelling is more usual than the deck's, or as usual with fewer capitals
     for other in typings {
       lead = typings.count(typing => typing == shown) - typings.count(typing => typing == other)
       expect lead > 0 or lead == 0 and shown.count_capitals() <= other.count_capitals()
+
+      // If that's a tie too, the plain apostrophe wins.
+      if lead == 0 and shown.count_capitals() == other.count_capitals() and other.apostrophe == 0 {
+        expect shown.apostrophe == 0
+      }
     }
   }
 }

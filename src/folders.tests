@@ -24,6 +24,12 @@ test "decks are in the order of their students' names, and not their files'" {
   expect read_decks("decks").map(item => item.student) == ["Kim", "Kim Ara"]
 }
 
+test "students' names keep their tildes" {
+  put("Jun~.csv", header)
+  put("Jun～.csv", header)
+  expect read_decks("decks").map(item => item.student) == ["Jun~", "Jun～"]
+}
+
 test "every file that can't be imported is reported" {
   put(" .csv", header)
   put("Amy.csv", header)

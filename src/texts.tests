@@ -58,6 +58,15 @@ test "awkward text arrives exactly as it was typed" with scenarios {
   })
 }
 
+test "every file writes a meaning with ~, but a spelling and a hint keep their tildes"
+    with scenarios {
+  text = "{each("～", "∼", "〜")}을 보다"
+  scenarios.run(main.main, autostart: false, () => {
+    expect import_card(Cells { spelling: text, meaning: text, hint: text }) == 0
+    expect_in_every_file(Cells { spelling: text, meaning: "~을 보다", hint: text })
+  })
+}
+
 fn looks_like_rows(cell: Str) -> Bool {
   lines = cell.lower_ascii().split('\n').map(line => copy line)
   lines.size > 1 and lines.any(line => {
@@ -72,11 +81,11 @@ fn looks_like_rows(cell: Str) -> Bool {
 test "any text arrives tidied, unless it's blank or damaged" (typed: Cells) with scenarios {
   written = Cells {
     spelling: tidy(typed.spelling),
-    meaning: tidy(typed.meaning),
+    meaning: tidy(typed.meaning).replace("～", "~").replace("∼", "~").replace("〜", "~"),
     hint: if tidy(typed.hint).is_empty() { "" } else { unicode.trim(typed.hint) },
   }
 
-  is_damaged = written.meaning.is_ascii() and written.meaning.contains("??")
+  is_damaged = tidy(typed.meaning).is_ascii() and written.meaning.contains("??")
     or looks_like_rows(typed.spelling)
     or looks_like_rows(typed.meaning)
     or looks_like_rows(typed.hint)

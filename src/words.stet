@@ -10,7 +10,7 @@ pub Word is Ordered
 // Case and the forms of a character are ignored in the spelling but not in the meaning, where they
 // can be all that tells "Turkey" from "turkey", or x² from x2.
 pub fn Word.new(spelling: Str, meaning: Str) -> Word {
-  claim result.meaning == tidy(meaning)
+  claim utf8_chars(result.meaning) == as_meaning(meaning)
 
   Word { spelling_key: unicode.name_key(plain_spelling(spelling)), meaning: tidy(meaning) }
 }
@@ -99,14 +99,17 @@ fn changes_look(c: Char, previous: Char) -> Bool {
 pub proof fn meanings_match_as_seen(spelling: Str, meaning: Str, other: Str) {
   claim (Word(spelling, meaning) == Word(spelling, other)) == look_alike(meaning, other)
 
-  forms.same_form_iff_equivalent(:nfc, remove_unseen(meaning), remove_unseen(other))
-  unicode.utf8_round_trips_text(tidy(meaning))
-  unicode.utf8_round_trips_text(tidy(other))
+  unicode.utf8_round_trips_text(Word(spelling, meaning).meaning)
+  unicode.utf8_round_trips_text(Word(spelling, other).meaning)
 }
 
-// Both have the same visible characters and gaps, or ones that Unicode calls equivalent.
-pub spec fn look_alike(text: Str, other: Str) -> Bool {
-  forms.are_equivalent(:nfc, as_seen(text.chars.remaining()), as_seen(other.chars.remaining()))
+// Both have the same visible characters and gaps, or ones that Unicode calls equivalent, apart from
+// the shapes of their tildes.
+pub spec fn look_alike(text: Str, other: Str) -> Bool { as_meaning(text) == as_meaning(other) }
+
+pub spec fn as_meaning(text: Str) -> [Int] {
+  forms.normalize_spec(:nfc, as_seen(text.chars.remaining()))
+    .map(code => if code is 0xff5e | 0x223c | 0x301c { 0x7e } else { code })
 }
 
 // The code points of the visible characters and of those that change their look, with one space
@@ -130,10 +133,14 @@ pub spec fn as_seen(chars: [Char]) -> [Int] {
   }
 }
 
-// This goes by Unicode's tables, and doesn't share the code's idea of what's invisible.
+// This goes by Unicode's tables, apart from U+FFFC, and doesn't share the code's idea of what's
+// invisible.
 spec fn is_visible(c: Char) -> Bool {
   is_control = Int(c) < 0x20 or 0x7f <= Int(c) < 0xa0
-  not is_gap(c) and not is_control and not unicode.is_default_ignorable_spec(Int(c))
+  not is_gap(c)
+    and not is_control
+    and not unicode.is_default_ignorable_spec(Int(c))
+    and c != '\u{fffc}'
 }
 
 // The last visible character, or a space if there's none or a gap follows it.

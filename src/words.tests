@@ -12,9 +12,10 @@ test "direction marks and word joiners that come with pasted text don't make a n
   expect Word("{mark}bank", "은행 {mark}") == Word("bank", "은행")
 }
 
-// Every character that Unicode says isn't shown, and the braille cell with no dots.
+// Every character that Unicode says isn't shown, the braille cell with no dots, and what's left
+// where a picture was pasted.
 fn unseen_chars() -> List<Char> {
-  var unseen: List<Char> = ['\u{2800}']
+  var unseen: List<Char> = ['\u{2800}', '\u{fffc}']
   for code in 0..=0x10ffff {
     c = Char.of(u32(code)) else continue
     if unicode.is_default_ignorable(c) or unicode.category(c) is :control { unseen.push(c) }
@@ -52,7 +53,7 @@ test "characters that change how their neighbors look do count" {
 }
 
 test "the shape of an apostrophe counts only in the meaning" {
-  apostrophe = each("‘", "’", "ʼ")
+  apostrophe = each("‘", "’", "ʼ", "`", "´", "\u{ff40}", "\u{1ffd}")
   expect Word("{apostrophe}cause", "왜냐하면") == Word("'cause", "왜냐하면")
   expect Word("mark", apostrophe) != Word("mark", "'")
 }
@@ -61,8 +62,29 @@ test "every other form of a keyboard's characters, and every dash, spells the sa
   for code in 0x80..=0x10ffff {
     c = Char.of(u32(code)) else continue
     plain: Text = if unicode.category(c) is :dash_punctuation { "-" } else { unicode.nfkc("{c}") }
-    if not plain.is_ascii() { continue }
+
+    // Unicode calls the wave dash a dash, but it's typed for a tilde.
+    if not plain.is_ascii() or c == '〜' { continue }
     expect Word("x{c}ray", "뜻") == Word("x{plain}ray", "뜻")
+  }
+}
+
+const tildes = ['~', '\u{ff5e}', '\u{223c}', '\u{301c}']
+
+test "the four tildes match in a spelling and a meaning, whatever is pasted after them" {
+  for tilde in tildes {
+    for c in unseen_chars() {
+      expect Word("look {tilde}{c} up", "{tilde}{c} 보다") == Word("look ~ up", "~ 보다")
+    }
+
+    expect Word("x{tilde}ray", "뜻") != Word("x-ray", "뜻")
+  }
+}
+
+test "no other character is taken for a tilde in a meaning" {
+  for code in 0..=0x10ffff {
+    c = Char.of(u32(code)) else continue
+    expect (Word("a", "{c}").meaning == "~") == tildes.has(c)
   }
 }
 
