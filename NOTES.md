@@ -1,7 +1,7 @@
 # Notes
 
 ## Open questions
-- **Are `~하다` and `～하다` one meaning?** Here they stay separate words.
+None.
 
 ## Rules that must always hold
 1. My word never gets a longer interval than its weakest card earned, unless it's in the first box.
@@ -19,13 +19,16 @@
   words, each with a box from its own cards. A teacher can make the decks agree, and import again.
 - Two cards are for the same word if their spellings and meanings match. Extra spaces, invisible
   characters and how an accent or a Hangul syllable is stored never count. Case, full-width and
-  similar forms, and the shape of a dash or an apostrophe (' ‘ ’ ʼ) count only in the meaning.
-- The invisible characters are control characters and all that Unicode calls ignorable, such as soft
-  hyphens and marks of text direction. A Hangul filler or an empty braille cell is a space. A joiner
-  or a selector still counts where it may change what's before it, such as an emoji, but never after
-  an English or Korean letter.
-- The class deck spells a word as most cards do, and in a tie prefers lower case, and then plain
-  characters such as ' to ’.
+  similar forms, and the shape of a dash or an apostrophe (' ‘ ’ ʼ, a backtick or ´) count only in
+  the meaning.
+- The tildes `~`, `～`, `∼` and `〜` match in a spelling or a meaning, and none of them matches a dash.
+  Every file writes a meaning with `~`. Spellings, hints and students' names keep their tildes.
+- The invisible characters are control characters, U+FFFC and all that Unicode calls ignorable, such
+  as soft hyphens and marks of text direction. A Hangul filler or an empty braille cell is a space. A
+  joiner or a selector still counts where it may change what's before it, such as an emoji or a
+  letter of another script, but never after an English or Korean letter, or a tilde.
+- The class deck spells a word as most cards do. In a tie it prefers lower case, then any apostrophe
+  to a backtick or ´, and then plain characters such as ' to ’.
 - Word ids follow the deck's sorted order, so they can change if the decks do.
 - If a student has two cards for one skill of a word, both count.
 - A missing card isn't the weakest: the cards that a student has decide, and the missing skill is
@@ -51,6 +54,7 @@
   differ only in case. A folder with no decks is refused, but a deck with no cards is fine.
 - Headings and skills may be in any case, and blank rows are skipped. Other columns are ignored, and
   the summary names those that hold something. A column that's needed can't appear twice.
+- The check for `??` looks at a meaning's tildes as they were typed, so `～??` is valid and `~??` isn't.
 - The check for swallowed cards covers the headings too, and gives the line where the row begins. Its
   lines end in LF or CR LF, and its whole numbers may have a sign and be of any size.
 - An import is refused if its reviews would run past 9999-12-31.

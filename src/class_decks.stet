@@ -64,15 +64,16 @@ pub spec fn is_on_a_card(word: Word, old_decks: [Deck]) -> Bool {
   old_decks.any(deck => deck.cards.any(card => card.word == word))
 }
 
-// A tie goes to the fewest capitals, since phones add stray ones, and then to the fewest bytes,
-// which favors what's on a plain keyboard.
+// A tie goes to the fewest capitals, since phones add stray ones, then to the fewest accents typed
+// for an apostrophe, and then to the fewest bytes, which favors what's on a plain keyboard.
 fn Usage.usual_spelling(self) -> Text {
   ranked = @cards_by_spelling.map((spelling, count) => {
     capitals = spelling.char_list().count(c => unicode.is_upper(c))
-    (count, -capitals, -spelling.size, spelling)
+    accents = spelling.char_list().count(c => c is '`' | '´' | '\u{ff40}')
+    (count, -capitals, -accents, -spelling.size, spelling)
   })
 
-  (_, _, _, spelling) = ranked.max() else panic("a word comes from a card")
+  (_, _, _, _, spelling) = ranked.max() else panic("a word comes from a card")
   spelling
 }
 

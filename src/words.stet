@@ -12,16 +12,41 @@ pub Word is Ordered
 pub fn Word.new(spelling: Str, meaning: Str) -> Word {
   claim utf8_chars(result.meaning) == as_meaning(meaning)
 
-  Word { spelling_key: unicode.name_key(plain_spelling(spelling)), meaning: tidy(meaning) }
+  Word {
+    spelling_key: unicode.name_key(plain_spelling(spelling)),
+    meaning: plain_tildes(tidy(meaning)),
+  }
 }
+
+fn plain_tildes(text: Str) -> Text {
+  claim utf8_chars(result) == with_plain_tildes(utf8_chars(text))
+
+  var plain = ""
+  spec var done: [Int] = []
+  for c in text.chars {
+    invariant done + utf8_chars(_rest) == utf8_chars(text)
+    invariant utf8_chars(plain) == with_plain_tildes(done)
+
+    spec done = done + [Int(c)]
+    plain.push_char(if is_tilde(c) { '~' } else { c })
+  }
+
+  plain
+}
+
+// Korean keyboards and dictionaries have several, which all stand for a word that's left out.
+fn is_tilde(c: Char) -> Bool { c is '~' | '\u{ff5e}' | '\u{223c}' | '\u{301c}' }
 
 // Phones type an apostrophe as ’, or as ‘ at the start of a word. Dictionaries print several kinds
 // of hyphen, and Korean keyboards have a mode for full-width letters.
 fn plain_spelling(spelling: Str) -> Text {
   var plain = ""
-  for c in unicode.nfkc(tidy(spelling)).chars {
+
+  // NFKC would turn ´ into a space and an accent.
+  for c in unicode.nfkc(tidy(spelling).replace("´", "'")).chars {
     plain.push_char(match c {
-      '‘' | '’' | 'ʼ' => '\''
+      '‘' | '’' | 'ʼ' | '`' => '\''
+      _ if is_tilde(c) => '~'
       else => if unicode.category(c) is :dash_punctuation { '-' } else { c }
     })
   }
@@ -74,12 +99,13 @@ fn is_gap(c: Char) -> Bool {
   c.is_space() or c is '\u{115f}' | '\u{3164}' | '\u{ffa0}' | '\u{2800}'
 }
 
+// U+FFFC is what's left where a picture was pasted.
 fn is_invisible(c: Char) -> Bool {
-  unicode.is_default_ignorable(c) or c is '\u{0}'..='\u{1f}' | '\u{7f}'..='\u{9f}'
+  unicode.is_default_ignorable(c) or c is '\u{0}'..='\u{1f}' | '\u{7f}'..='\u{9f}' | '\u{fffc}'
 }
 
 // A joiner, a variation selector or a flag's tag changes how an emoji looks, or a letter in a
-// script such as Arabic. It does nothing to English or Korean.
+// script such as Arabic. It does nothing to English, Korean or a tilde.
 fn changes_look(c: Char, previous: Char) -> Bool {
   is_modifier = match c {
     '\u{200c}' | '\u{200d}' | '\u{180b}'..='\u{180f}' | '\u{fe00}'..='\u{fe0f}' => true
@@ -91,7 +117,7 @@ fn changes_look(c: Char, previous: Char) -> Bool {
     '0'..='9' | '#' | '*' => c == '\u{fe0f}'  // That makes the emoji of a key.
     '©' | '®' => true
     '\u{0}'..='\u{36f}' => false  // These include English letters and their accents.
-    else => unicode.script(previous) is not :hangul
+    else => unicode.script(previous) is not :hangul and not is_tilde(previous)
   }
 }
 
@@ -108,8 +134,11 @@ pub proof fn meanings_match_as_seen(spelling: Str, meaning: Str, other: Str) {
 pub spec fn look_alike(text: Str, other: Str) -> Bool { as_meaning(text) == as_meaning(other) }
 
 pub spec fn as_meaning(text: Str) -> [Int] {
-  forms.normalize_spec(:nfc, as_seen(text.chars.remaining()))
-    .map(code => if code is 0xff5e | 0x223c | 0x301c { 0x7e } else { code })
+  with_plain_tildes(forms.normalize_spec(:nfc, as_seen(text.chars.remaining())))
+}
+
+spec fn with_plain_tildes(codes: [Int]) -> [Int] {
+  codes.map(code => if code is 0xff5e | 0x223c | 0x301c { 0x7e } else { code })
 }
 
 // The code points of the visible characters and of those that change their look, with one space
