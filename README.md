@@ -65,6 +65,8 @@ For each student:
   earned, whichever is sooner. Its review is never before that day, or before the start.
 - No day has more reviews than the daily limit, and a review is only put off past days that are
   full, or are before the start.
+- The full days that a studied word waits through only go to studied words that are at least as weak,
+  going by the shortest interval among each word's studied cards.
 - The postponements are exactly the reviews that come after the day they were wanted, each once and
   with its true reason. So a word whose review is later than any of its cards was due is listed.
 - Every hint is on the list of lost hints, once for its word. Each hint and skill on that list comes
@@ -90,8 +92,8 @@ The proofs rely on the claims of Stet's own libraries, and don't rule out a cras
 - Which spellings count as the same, and which of them the class deck shows.
 - Which invisible characters are kept as joiners, and which count as a gap. Every one in Unicode is
   tried on English and Korean text.
-- Which word goes first on a full day, the missing skills, the number of students for each word, and
-  the order of rows.
+- Which of two equally weak words goes first on a full day, the missing skills, the number of students
+  for each word, and the order of rows.
 - That the four files appear together or not at all, through simulated kills, power cuts, disk
   failures and simultaneous runs, and that only their owner can read them.
 - Size: 200 students with 6,000 cards each take a few seconds and about 600 MB.

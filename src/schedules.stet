@@ -37,6 +37,10 @@ pub fn schedule(cards: [Card], policy: Policy) -> List<Review> {
     every review in result { review.is_wanted_when_needed(cards, policy.start) }
   }
 
+  claim if succeeds {
+    every review in result { review.only_waits_for_weaker(result, cards, policy.start) }
+  }
+
   queue = queue_words(cards, policy.start)
   var calendar = Calendar(policy.daily_limit), reviews = List<Review>()
   for at, entry in queue {
@@ -54,6 +58,12 @@ pub fn schedule(cards: [Card], policy: Policy) -> List<Review> {
       max(review.wanted, policy.start) <= review.due
         and calendar.is_full(max(review.wanted, policy.start), review.due)
     }
+
+    invariant every review in reviews {
+      every later in at..queue.size { is_as_weak(review.word, queue[later].key, cards) }
+    }
+
+    invariant every review in reviews { review.only_waits_for_weaker(reviews, cards, policy.start) }
 
     wanted = entry.value.wanted_day(policy.start)
     proof if fits_in_calendar(cards, policy.start) {
@@ -76,6 +86,9 @@ fn queue_words(cards: [Card], start: Date) -> List<MapEntry<Word, Standing>> {
   claim every card in cards { result.count(entry => entry.key == card.word) == 1 }
   claim every entry in result { entry.value.is_for(entry.key, cards) }
   claim result.size <= cards.size
+  claim every later in 0..result.size {
+    every earlier in 0..later { is_as_weak(result[earlier].key, result[later].key, cards) }
+  }
 
   var queue = standings.merge(cards).entry_list()
   queue.sort_by(entry => priority(entry.key, entry.value, start))
@@ -107,6 +120,29 @@ pub spec fn is_within_limit(reviews: [Review], limit: Int) -> Bool {
 pub spec fn Review.is_on_first_free_day(self, reviews: [Review], policy: Policy) -> Bool {
   max(@wanted, policy.start) <= @due and every day: Date {
     if max(@wanted, policy.start) <= day < @due { load(reviews, day) == policy.daily_limit }
+  }
+}
+
+// The days that the review is put off past all went to words that are at least as weak.
+pub spec fn Review.only_waits_for_weaker(
+  self,
+  reviews: [Review],
+  cards: [Card],
+  start: Date,
+) -> Bool {
+  every other in reviews {
+    if max(@wanted, start) <= other.due < @due { is_as_weak(other.word, @word, cards) }
+  }
+}
+
+// For each studied card of the other word, this word has one that earned no more.
+pub spec fn is_as_weak(word: Word, other: Word, cards: [Card]) -> Bool {
+  every theirs in cards {
+    if theirs.word == other and theirs.due is not none {
+      any own in cards {
+        own.word == word and own.due is not none and own.earned_days <= theirs.earned_days
+      }
+    }
   }
 }
 

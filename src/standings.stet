@@ -48,11 +48,19 @@ pub spec fn Standing.is_for(self, word: Word, cards: [Card]) -> Bool {
   }
     and any card in cards { card.word == word and card.earned_days == @weakest_days }
     and any card in cards { card.word == word and card.due == @earliest_due }
+    and if @weakest_studied_days is some(days) {
+      any card in cards {
+        card.word == word and card.due is not none and card.earned_days == days
+      }
+    }
 }
 
 pub spec fn Standing.covers(self, card: Card) -> Bool {
   @weakest_days <= card.earned_days
     and if card.due is some(due) { @earliest_due is some(earliest) and earliest <= due }
+    and if card.due is not none {
+      @weakest_studied_days is some(days) and days <= card.earned_days
+    }
 }
 
 // Returns the day on which the word would be reviewed if nothing put it off. That's when its first

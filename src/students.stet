@@ -51,6 +51,12 @@ pub fn Student.new(name: Str, cards: [Card], policy: Policy) -> Student {
     every review in result.reviews { review.is_on_first_free_day(result.reviews, policy) }
   }
 
+  claim if succeeds {
+    every review in result.reviews {
+      review.only_waits_for_weaker(result.reviews, cards, policy.start)
+    }
+  }
+
   // Words aren't pulled forward into a pileup. A word only comes up before all of its old dates if
   // one of its cards has by then gone as long as it earned.
   claim if succeeds {
