@@ -38,6 +38,9 @@ These are refused like any other mistake in a deck: the file is named, and nothi
   that begin with `._`, and all other hidden files, are skipped in silence, so `._Jun.csv` or
   `.Jun.xlsx` still leaves a student out.
 
+A deck that was cut short inside an unquoted hint is accepted, since it looks complete. The rest of
+that hint and any later cards are then missing.
+
 ## What it writes
 It creates the `--out` folder, which mustn't exist yet, with four files.
 
@@ -53,7 +56,8 @@ includes most text with a digit. The app's files hold what students typed with n
 don't open those in a spreadsheet.
 
 It exits with 1 if a deck has a mistake, 2 for a wrong option or input that can't be read, and 3 if
-the results can't be saved.
+the results can't be saved. If the summary can't be printed, it exits with 101, though the results
+have been saved.
 
 ## What's proved
 The proofs start from the cards as they were read, and end at the lists that are turned into CSV.
@@ -77,8 +81,9 @@ For each student:
 For the class:
 - The class deck has every card's word and no other, and no two words share an id.
 - Two meanings of a spelling are one word exactly when they have the same visible characters, gaps
-  and joiners, such as the one inside an emoji. Extra spaces, other invisible characters and how an
-  accent or a Hangul syllable is stored make no difference. No visible character is dropped.
+  and joiners, such as the one inside an emoji. Extra spaces, other invisible characters, how an
+  accent or a Hangul syllable is stored, and the choice of `~`, `～`, `∼` or `〜` make no difference.
+  No visible character is dropped.
 - The reports are given that deck and every student who was read, scheduled with the command's own
   options. Saving those reports is the only step that writes a file, and it only runs once `--out`
   has been found to be outside the folder of old decks.
@@ -86,7 +91,8 @@ For the class:
 The proofs rely on the claims of Stet's own libraries, and don't rule out a crash.
 
 ## What's only tested
-- Reading the options and the decks, and that valid ones are accepted.
+- Reading the options and the decks, that valid ones are accepted, and that damaged or hidden decks
+  are refused.
 - Writing the lists as CSV. A plain model checks all four files and the summary on generated decks,
   and generated text is followed from a deck into each file.
 - Which spellings count as the same, and which of them the class deck shows.

@@ -121,7 +121,8 @@ fn changes_look(c: Char, previous: Char) -> Bool {
   }
 }
 
-// Tidying never merges two meanings that a reader can tell apart, and never splits one.
+// Two meanings that a reader can tell apart by more than a tilde's shape are never merged, and one
+// meaning is never split.
 pub proof fn meanings_match_as_seen(spelling: Str, meaning: Str, other: Str) {
   claim (Word(spelling, meaning) == Word(spelling, other)) == look_alike(meaning, other)
 
