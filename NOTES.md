@@ -6,17 +6,23 @@ None.
 ## Rules that must always hold
 1. My word never gets a longer interval than its weakest card earned, unless it's in the first box.
 2. I keep my progress: each of my words arrives exactly once, in the highest box that rule 1 allows.
-3. Different meanings of one spelling stay separate words.
+3. Different words, such as two meanings of one spelling, become one exactly when the teacher's joins
+   lead them to the same word.
 4. I never have more imported reviews on one day than the daily limit.
 5. Every review that's put off is listed, and none is put off past a day that had room for it.
 6. My words aren't pulled forward into a pileup: none comes up before one of its cards needs it.
 7. Every personal hint that I lose is in the report, and nothing that I didn't write is.
-8. The old decks are never changed, and the new files appear all together or not at all.
+8. The old decks and the teacher's sheet are never changed, and the new files appear all together or
+   not at all.
+9. Joined cards are one word for every rule here. So a joined word has all its hints reported, and
+   rule 1 goes by the weakest card of all its wordings.
+10. Giving an import's `joins.csv` back unedited, with the same decks and options, gives the same five
+    files.
 
 ## Other rules
 - The old decks and the results are CSV files, in the formats that README.md gives.
 - The program never guesses that two wordings are one meaning, so `은행` and `은행(금융)` stay separate
-  words, each with a box from its own cards. A teacher can make the decks agree, and import again.
+  words, each with a box from its own cards. A teacher can join them in `joins.csv`, and import again.
 - Two cards are for the same word if their spellings and meanings match. Extra spaces, invisible
   characters and how an accent or a Hangul syllable is stored never count. Case, full-width and
   similar forms, and the shape of a dash or an apostrophe (' ‘ ’ ʼ, a backtick or ´) count only in
@@ -54,8 +60,21 @@ None.
   differ only in case. A folder with no decks is refused, but a deck with no cards is fine.
 - Headings and skills may be in any case, and blank rows are skipped. Other columns are ignored, and
   the summary names those that hold something. A column that's needed can't appear twice.
-- The check for `??` looks at a meaning's tildes as they were typed, so `～??` is valid and `~??` isn't.
+- The check for `??` takes all four tildes as `~`, in a deck or a sheet, so `～??` is refused.
 - The check for swallowed cards covers the headings too, and gives the line where the row begins. Its
   lines end in LF or CR LF, and its whole numbers may have a sign and be of any size.
 - An import is refused if its reviews would run past 9999-12-31.
 - Only the user who ran the command can read the results, since they hold students' personal hints.
+- In a sheet of joins, a row whose target is its own word does nothing: it clashes with no other row,
+  spells no target, and isn't an unused join.
+- Two rows that send one word straight to different targets are refused even if both end in one word.
+- Only a target's own cards vote on its spelling. With none, the first row that sends a word straight
+  to it spells it, even an unused row. Any other word on no card is spelled by the first row that
+  joins it.
+- `meanings` in `joins.csv` counts the class deck's words after joining, so it can be 0.
+- A `'` in a sheet is dropped wherever the program could have put one as a mark. So `'90s` is read as
+  `90s`, and the word `'90s` is typed as the sheet shows it, `''90s`.
+- A sheet's cell has several lines if it holds an LF or a CR, in any column or in the headings.
+- A sheet's first mistake is reported after those of the decks. Its rows are checked one by one, then
+  for different targets, and then for loops. A sheet that can't be read is exit 2 even if a deck has a
+  mistake.
