@@ -25,9 +25,9 @@ and no date.
 These are refused like any other mistake in a deck: the file is named, and nothing is written.
 
 - **Hangul that was saved as question marks.** A meaning is refused if it holds `??` and has only
-  ASCII characters, once extra spaces and invisible characters are set aside, as in `v. ???`. The
-  meanings `?` and `뭐라고??` are valid, and spellings and hints aren't checked. So the damage is
-  missed in a deck where no meaning had two syllables in a row.
+  ASCII characters, once extra spaces and invisible characters are set aside, as in `v. ???`. All
+  four tildes count as `~`. The meanings `?` and `뭐라고??` are valid, and spellings and hints aren't
+  checked. So the damage is missed in a deck where no meaning had two syllables in a row.
 - **Cards swallowed by two stray quotes.** A cell of several lines, in any column, is refused if one
   of its lines, split at commas, has a skill's name as one piece and a whole number as another. Case
   and spaces around a piece are ignored. So a real hint of several lines with `listening, 12` on one

@@ -109,11 +109,10 @@ fn is_whole_number(text: Str) -> Bool {
 
 fn parse_card(row: Row) -> Card {
   spelling = words.tidy(cell(row, "word"))
-  meaning = cell(row, "meaning")
-  word = Word(spelling, meaning)
+  word = Word(spelling, cell(row, "meaning"))
   if spelling.is_empty() { fail invalid_row(row, "word can't be blank") }
   if word.meaning.is_empty() { fail invalid_row(row, "meaning can't be blank") }
-  if word.meaning.contains("??") and words.tidy(meaning).is_ascii() {
+  if word.meaning.contains("??") and word.meaning.is_ascii() {
     fail invalid_row(row, "meaning has ?? and no Hangul; save the original again as \"CSV UTF-8\"")
   }
 

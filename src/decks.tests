@@ -148,7 +148,7 @@ test "a deck in Korean Windows's own encoding is refused" {
 table Part  | typed: Str       | seen: Str {
   syllable  | "박"             | "박"
   accented  | "é"              | "é"
-  tilde     | "～"             | "～"
+  tilde     | "～"             | "~"
   label     | "v."             | "v."
   question  | "?"              | "?"
   space     | "\u{a0}\u{3000}" | " "
@@ -175,7 +175,13 @@ test "a meaning is refused exactly when ?? is all that shows of its Hangul" (
 test "question marks are refused beside a label or spaces, but not alone or beside Hangul" {
   expect refusal(header + "bat,{each("v. ???", "?\u{200e}?", "??\u{3000}?\u{feff}")},recall,0,,")
     == "line 2: {lost_hangul}"
-  expect refusal(header + "what,{each("?", "? ?", "뭐라고??", "～??")},recall,0,,??") == "accepted"
+  expect refusal(header + "what,{each("?", "? ?", "뭐라고??", "～을??")},recall,0,,??")
+    == "accepted"
+}
+
+test "question marks are refused beside a tilde of any shape" {
+  expect refusal(header + "look at,{each("~", "～", "∼", "〜")}? ??,recall,0,,")
+    == "line 2: {lost_hangul}"
 }
 
 type Column = Int where 0 <= it < 7

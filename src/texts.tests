@@ -85,7 +85,7 @@ test "any text arrives tidied, unless it's blank or damaged" (typed: Cells) with
     hint: if tidy(typed.hint).is_empty() { "" } else { unicode.trim(typed.hint) },
   }
 
-  is_damaged = tidy(typed.meaning).is_ascii() and written.meaning.contains("??")
+  is_damaged = written.meaning.is_ascii() and written.meaning.contains("??")
     or looks_like_rows(typed.spelling)
     or looks_like_rows(typed.meaning)
     or looks_like_rows(typed.hint)
