@@ -1,3 +1,4 @@
+import csv
 import ./samples { date, header }
 
 const lost_hangul = "meaning has ?? and no Hangul; save the original again as \"CSV UTF-8\""

@@ -4,6 +4,7 @@ import io
 import system
 import unicode
 import ./decks { Deck }
+import ./tables
 import ./words
 
 pub data StudentDeck { student: Text, deck: Deck }
@@ -40,7 +41,7 @@ pub fn read_decks(folder: Path) -> List<StudentDeck> {
       continue
     }
 
-    deck = decks.parse(io.read("{folder}/{file}")) catch decks.InvalidDeck(invalid) {
+    deck = decks.parse(io.read("{folder}/{file}")) catch tables.InvalidTable(invalid) {
       problems.push("{file}: {invalid.message}")
       continue
     }
