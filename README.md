@@ -42,7 +42,7 @@ A deck that was cut short inside an unquoted hint is accepted, since it looks co
 that hint and any later cards are then missing.
 
 ## What it writes
-It creates the `--out` folder, which mustn't exist yet, with four files.
+It creates the `--out` folder, which mustn't exist yet, with five files.
 
 | File | For | A row for each |
 |-|-|-|
@@ -50,6 +50,7 @@ It creates the `--out` folder, which mustn't exist yet, with four files.
 | `progress.csv` | the app | student's word, with its box and first review |
 | `postponements.csv` | a teacher | review that was put off, with both dates and the reason |
 | `lost_hints.csv` | a teacher | personal hint, since the app has no place for them |
+| `joins.csv` | a teacher | wording of a word, to be joined to another if need be |
 
 The teacher's files are made for Excel, with a `'` before any text that it might run or alter, which
 includes most text with a digit. The app's files hold what students typed with no such mark, so
@@ -93,14 +94,14 @@ The proofs rely on the claims of Stet's own libraries, and don't rule out a cras
 ## What's only tested
 - Reading the options and the decks, that valid ones are accepted, and that damaged or hidden decks
   are refused.
-- Writing the lists as CSV. A plain model checks all four files and the summary on generated decks,
+- Writing the lists as CSV. A plain model checks all five files and the summary on generated decks,
   and generated text is followed from a deck into each file.
 - Which spellings count as the same, and which of them the class deck shows.
 - Which invisible characters are kept as joiners, and which count as a gap. Every one in Unicode is
   tried on English and Korean text.
 - Which of two equally weak words goes first on a full day, the missing skills, the number of students
   for each word, and the order of rows.
-- That the four files appear together or not at all, through simulated kills, power cuts, disk
+- That the five files appear together or not at all, through simulated kills, power cuts, disk
   failures and simultaneous runs, and that only their owner can read them.
 - Size: 200 students with 6,000 cards each take a few seconds and about 600 MB.
 

@@ -79,7 +79,12 @@ fn Usage.usual_spelling(self) -> Text {
 
 // Returns how many spellings have more than one meaning.
 pub fn ClassDeck.count_shared_spellings(self) -> Int {
+  @count_meanings().count((_, count) => count > 1)
+}
+
+// Returns how many words there are for each spelling's key.
+pub fn ClassDeck.count_meanings(self) -> Map<Text, Int> {
   var meanings = Map<Text, Int>()
   for word, _ in @entries { meanings.increment(word.spelling_key) }
-  meanings.count((_, count) => count > 1)
+  meanings
 }

@@ -94,9 +94,13 @@ fn due_days(cards: [Card], limit: Int) -> Map<Word, Int> {
 // The cells that name a word in every file.
 fn word_cells(everyone: [Card], word: Word) -> Text {
   id = words_in(everyone).count(other => Int(other) <= Int(word))
+  "{id},{spelled(everyone, word)}"
+}
+
+fn spelled(everyone: [Card], word: Word) -> Text {
   own = of_word(everyone, word)
   is_capital = own.count(card => card.is_capital) * 2 > own.size
-  "{id},{if is_capital { word.capital } else { word.lower }},{word.meaning}"
+  "{if is_capital { word.capital } else { word.lower }},{word.meaning}"
 }
 
 data Results {
@@ -104,6 +108,7 @@ data Results {
   progress: List<Text> = [],
   postponements: List<Text> = [],
   lost_hints: List<Text> = [],
+  joins: List<Text> = [],
 }
 
 fn expected_results(everyone: [Card], limit: Int) -> Results {
@@ -112,6 +117,8 @@ fn expected_results(everyone: [Card], limit: Int) -> Results {
     learners =
       Student.all.count(student => of_word(everyone, word).any(card => card.student == student))
     results.deck.push("{word_cells(everyone, word)},{learners}")
+    meanings = words_in(everyone).count(other => other.lower == word.lower)
+    results.joins.push("{spelled(everyone, word)},{learners},{meanings},,")
   }
 
   for student in Student.all {
@@ -176,7 +183,7 @@ fn rows_of(file: Str) -> List<Text> {
   text.lines()[1..].map(line => copy line)
 }
 
-test "all four files and the summary match the model" (cards: List<Card>, limit: Limit)
+test "all five files and the summary match the model" (cards: List<Card>, limit: Limit)
     with scenarios {
   scenarios.run(main.main, autostart: false, () => {
     for student in Student.all {
@@ -195,6 +202,7 @@ test "all four files and the summary match the model" (cards: List<Card>, limit:
       progress: rows_of("progress"),
       postponements: rows_of("postponements"),
       lost_hints: rows_of("lost_hints"),
+      joins: rows_of("joins"),
     } == expected
 
     expect run.stdout == expected_summary(expected).join("\n") + "\n"

@@ -21,6 +21,7 @@ pub fn files(deck: ClassDeck, students: [Student], boxes: Boxes) -> List<(Text, 
     ("progress.csv", progress_csv(deck, students, boxes)),
     ("postponements.csv", byte_order_mark + postponements_csv(deck, students)),
     ("lost_hints.csv", byte_order_mark + lost_hints_csv(deck, students)),
+    ("joins.csv", byte_order_mark + joins_csv(deck)),
   ]
 }
 
@@ -81,6 +82,32 @@ fn lost_hints_csv(deck: ClassDeck, students: [Student]) -> Text {
     for lost in student.lost_hints {
       sheet.write_row(subject(deck, student, lost.word) + [skill_names(lost.skills), lost.hint])
     }
+  }
+
+  sheet.take_text()
+}
+
+fn joins_csv(deck: ClassDeck) -> Text {
+  formats: List<csv.ColumnFormat> = [
+    typed_text,
+    typed_text,
+    :general,
+    :general,
+    typed_text,
+    typed_text,
+  ]
+  var sheet = csv.Writer.for_people(',', formats)
+  sheet.write_row(["word", "meaning", "students", "meanings", "to_word", "to_meaning"])
+  meanings = deck.count_meanings()
+  for word, entry in deck.entries {
+    sheet.write_row([
+      entry.spelling,
+      word.meaning,
+      "{entry.student_count}",
+      "{meanings[word.spelling_key]}",
+      "",
+      "",
+    ])
   }
 
   sheet.take_text()

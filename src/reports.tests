@@ -43,6 +43,11 @@ test "the teacher's files have nothing that a spreadsheet would run" {
     "student|word_id|word|meaning|skills|hint",
     "민지|1|'-less|없는, 부족한|listening recall|'=1+1",
   ]
+  expect sheet_for("joins.csv", old_rows) == [
+    "word|meaning|students|meanings|to_word|to_meaning",
+    "'-less|없는, 부족한|1|1||",
+    "pear|배|1|1||",
+  ]
 }
 
 test "text that a spreadsheet would turn into a date is marked" {
@@ -50,4 +55,5 @@ test "text that a spreadsheet would turn into a date is marked" {
   expect sheet_for("postponements.csv", rows)[1]
     == "민지|1|'May 5|'5월 5일|1|2027-03-01|2027-03-02|1|overdue"
   expect sheet_for("lost_hints.csv", rows)[1] == "민지|1|'May 5|'5월 5일|recall|'MAY5"
+  expect sheet_for("joins.csv", rows)[1] == "'May 5|'5월 5일|1|1||"
 }

@@ -39,6 +39,7 @@ fn expect_in_every_file(written: Cells) {
     == [subject + ["1", "2027-03-01", "2027-03-02", "1", "overdue"]]
   expect teacher_rows("lost_hints")
     == if written.hint.is_empty() { [] } else { [subject + ["recall", written.hint]] }
+  expect teacher_rows("joins") == [[written.spelling, written.meaning, "1", "1", "", ""]]
 }
 
 test "awkward text arrives exactly as it was typed" with scenarios {
