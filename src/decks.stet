@@ -53,13 +53,7 @@ fn is_whole_number(text: Str) -> Bool {
 
 fn parse_card(row: Row) -> Card {
   spelling = words.tidy(row.cell("word"))
-  word = Word(spelling, row.cell("meaning"))
-  if spelling.is_empty() { fail row.invalid("word can't be blank") }
-  if word.meaning.is_empty() { fail row.invalid("meaning can't be blank") }
-  if word.meaning.contains("??") and word.meaning.is_ascii() {
-    fail row.invalid("meaning has ?? and no Hangul; save the original again as \"CSV UTF-8\"")
-  }
-
+  word = parse_word(row, spelling, row.cell("meaning"), "meaning")
   skill = parse_skill(row.cell("skill"))
     else fail row.invalid("skill must be listening, reading or recall")
   earned_days = parse_days(row.cell("interval_days"))
@@ -81,6 +75,20 @@ fn parse_card(row: Row) -> Card {
     due,
     hint: if words.tidy(hint).is_empty() { "" } else { hint },
   }
+}
+
+// Refuses a word that's blank or damaged. The spelling has to be tidy already.
+pub fn parse_word(row: Row, spelling: Str, meaning: Str, meaning_column: Str) -> Word {
+  word = Word(spelling, meaning)
+  if spelling.is_empty() { fail row.invalid("word can't be blank") }
+  if word.meaning.is_empty() { fail row.invalid("{meaning_column} can't be blank") }
+  if word.meaning.contains("??") and word.meaning.is_ascii() {
+    fail row.invalid(
+      "{meaning_column} has ?? and no Hangul; save the original again as \"CSV UTF-8\""
+    )
+  }
+
+  word
 }
 
 fn parse_skill(text: Str) -> Skill? { Skill.from_name(text.lower_ascii()) }

@@ -1,0 +1,47 @@
+// Reads the sheet of joins that a teacher gives back.
+import csv
+import ./decks
+import ./joins { Join, Joins }
+import ./tables { Row }
+import ./words
+
+const columns: List<Text> = ["word", "meaning", "to_word", "to_meaning"]
+
+pub fn parse(bytes: [u8]) -> Joins {
+  var rows = List<Join>()
+  _ = tables.for_each_row(bytes, columns, cell_problem, row => rows.push(parse_join(row)))
+  Joins(rows) catch mistake {
+    fail match mistake {
+      :two_targets(line, earlier_line) =>
+        tables.invalid_line(line, "line {earlier_line} sends the same word to a different target")
+      :in_loop(line) => tables.invalid_line(line, "this join is part of a loop")
+    }
+  }
+}
+
+// Two stray quotes would otherwise swallow the joins between them.
+fn cell_problem(cell: Str) -> Text? {
+  if not cell.has('\n') and not cell.has('\r') { return none }
+  "a cell has several lines; remove the line break, or look for a stray \""
+}
+
+fn parse_join(row: Row) -> Join {
+  spelling = text_in(row, "word") else ""
+  meaning = text_in(row, "meaning") else ""
+  target_spelling = text_in(row, "to_word") else spelling
+  target_meaning = text_in(row, "to_meaning") else meaning
+  Join {
+    line: row.line,
+    word: decks.parse_word(row, spelling, meaning, "meaning"),
+    spelling,
+    target: decks.parse_word(row, target_spelling, target_meaning, "to_meaning"),
+    target_spelling,
+  }
+}
+
+// Returns the cell without the marks that keep a spreadsheet from changing it, or none if it's
+// blank. It's tidied first too, since an invisible character could hide a mark.
+fn text_in(row: Row, column: Str) -> Text? {
+  text = words.tidy(csv.unescape_formula(words.tidy(row.cell(column))))
+  if text.is_empty() { none } else { text }
+}
