@@ -1,12 +1,20 @@
 // Unifies the students' word lists into the one deck that the class shares.
 import unicode
 import ./decks { Deck }
+import ./joins { Joins }
 import ./words { Word }
 
 pub data Entry { id: Int, spelling: Text, student_count: Int }
 
-// The words are in alphabetical order, and numbered from 1.
-pub type ClassDeck { pub readonly entries: Map<Word, Entry> }
+// A word before any joining. No student has it if it's only in an unused join.
+pub data Wording { spelling: Text, student_count: Int, joined_to: Target? }
+pub data Target { spelling: Text, meaning: Text }
+
+// Both maps are in alphabetical order, and the entries are numbered from 1.
+pub type ClassDeck {
+  pub readonly entries: Map<Word, Entry>,
+  pub readonly wordings: Map<Word, Wording>,
+}
   // The app knows a word by its id, so two meanings never share one.
   claim every word, entry in @entries {
     every other_word, other in @entries { word == other_word or entry.id != other.id }
@@ -14,15 +22,18 @@ pub type ClassDeck { pub readonly entries: Map<Word, Entry> }
 
 type Usage { students: Set<Int> = Set(), cards_by_spelling: Map<Text, Int> = Map() }
 
-pub fn ClassDeck.new(old_decks: [Deck]) -> ClassDeck {
+pub fn ClassDeck.new(old_decks: [Deck], joins: Joins) -> ClassDeck {
   claim every deck in old_decks {
-    every card in deck.cards { result.entries.has(card.word) }
+    every card in deck.cards { result.entries.has(joins.end_of(card.word)) }
   }
 
-  claim every word, _ in result.entries { is_on_a_card(word, old_decks) }
+  claim every word, _ in result.entries {
+    old_decks.any(deck => deck.cards.any(card => joins.end_of(card.word) == word))
+  }
 
   usage_by_word = count_usage(old_decks)
-  sorted_words = usage_by_word.keys().sorted()
+  students_by_end = gather_students(usage_by_word, joins)
+  sorted_words = students_by_end.keys().sorted()
   var entries = Map<Word, Entry>()
   for at, word in sorted_words {
     invariant every done in sorted_words[..at] { entries.has(done) }
@@ -30,15 +41,14 @@ pub fn ClassDeck.new(old_decks: [Deck]) -> ClassDeck {
       1 <= entry.id <= at and sorted_words[entry.id - 1] == done
     }
 
-    usage = usage_by_word[word]
     entries[word] = Entry {
       id: at + 1,
-      spelling: usage.usual_spelling(),
-      student_count: usage.students.size,
+      spelling: spell(word, usage_by_word, joins),
+      student_count: students_by_end[word].size,
     }
   }
 
-  ClassDeck { entries }
+  ClassDeck { entries, wordings: list_wordings(usage_by_word, joins) }
 }
 
 fn count_usage(old_decks: [Deck]) -> Map<Word, Usage> {
@@ -58,6 +68,37 @@ fn count_usage(old_decks: [Deck]) -> Map<Word, Usage> {
   }
 
   usage_by_word
+}
+
+fn gather_students(usage_by_word: Map<Word, Usage>, joins: Joins) -> Map<Word, Set<Int>> {
+  var students_by_end = Map<Word, Set<Int>>()
+  for word, usage in usage_by_word {
+    students_by_end.get_or_insert(joins.end_of(word), Set()).add_all(usage.students)
+  }
+
+  students_by_end
+}
+
+fn list_wordings(usage_by_word: Map<Word, Usage>, joins: Joins) -> Map<Word, Wording> {
+  unused = joins.ends.keys().filter(word => not usage_by_word.has(word))
+  Map.of(
+    (usage_by_word.keys() + unused).sorted(),
+    word => (
+      word,
+      Wording {
+        spelling: spell(word, usage_by_word, joins),
+        student_count: usage_by_word.get(word)?.students.size else 0,
+        joined_to: joins.ends.get(word)
+          .map(end => Target { spelling: spell(end, usage_by_word, joins), meaning: end.meaning }),
+      },
+    ),
+  )
+}
+
+// Only a word's own cards vote, so that a misspelling can't outvote the word that it's joined to.
+fn spell(word: Word, usage_by_word: Map<Word, Usage>, joins: Joins) -> Text {
+  if usage_by_word.get(word) is some(usage) { return usage.usual_spelling() }
+  joins.spelling_of(word) else panic("a word on no card comes from the sheet")
 }
 
 pub spec fn is_on_a_card(word: Word, old_decks: [Deck]) -> Bool {

@@ -1,4 +1,5 @@
 // Follows a teacher's joins, each of which sends all the cards for one word to another.
+import ./decks { Card }
 import ./words { Word }
 
 // A row of the teacher's sheet. It does nothing if its target is its own word.
@@ -20,6 +21,10 @@ pub fn Joins.new(rows: [Join]) -> Joins {
 
 // Returns the word itself if it isn't joined.
 pub fn Joins.end_of(self, word: Word) -> Word { @ends.get(word) else word }
+
+pub fn Joins.apply(self, cards: [Card]) -> List<Card> {
+  cards.map(card => Card { ..card, word: @end_of(card.word) })
+}
 
 // Returns how the sheet spells a word that it joins, or a target.
 pub fn Joins.spelling_of(self, word: Word) -> Text? { @spellings.get(word) }

@@ -6,6 +6,7 @@ import ./boxes { Boxes }
 import ./calendars { DailyLimit, OutOfDays }
 import ./class_decks { ClassDeck }
 import ./folders { StudentDeck }
+import ./joins { Joins }
 import ./reports
 import ./schedules { Policy }
 import ./students { Student }
@@ -55,7 +56,7 @@ fn run(options: Options) -> Text {
   claim before reports.files(deck, imported, boxes) {
     boxes == options.boxes
       and last folders.read_decks returned old_decks
-      and identical(deck, ClassDeck(old_decks.map(old_deck => old_deck.deck)))
+      and identical(deck, ClassDeck(old_decks.map(old_deck => old_deck.deck), Joins.empty()))
       and are_imported(old_decks, imported, options)
   }
 
@@ -66,7 +67,7 @@ fn run(options: Options) -> Text {
 
   policy = Policy { boxes: options.boxes, start: options.start, daily_limit: options.daily_limit }
   old_decks = read_old_decks(options)
-  deck = ClassDeck(old_decks.map(old_deck => old_deck.deck))
+  deck = ClassDeck(old_decks.map(old_deck => old_deck.deck), Joins.empty())
 
   var imported = List<Student>()
   for old_deck in old_decks {

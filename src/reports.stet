@@ -99,14 +99,14 @@ fn joins_csv(deck: ClassDeck) -> Text {
   var sheet = csv.Writer.for_people(',', formats)
   sheet.write_row(["word", "meaning", "students", "meanings", "to_word", "to_meaning"])
   meanings = deck.count_meanings()
-  for word, entry in deck.entries {
+  for word, wording in deck.wordings {
     sheet.write_row([
-      entry.spelling,
+      wording.spelling,
       word.meaning,
-      "{entry.student_count}",
-      "{meanings[word.spelling_key]}",
-      "",
-      "",
+      "{wording.student_count}",
+      "{meanings.get(word.spelling_key) else 0}",
+      wording.joined_to?.spelling else "",
+      wording.joined_to?.meaning else "",
     ])
   }
 

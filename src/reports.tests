@@ -1,19 +1,21 @@
 import ./decks { Deck }
-import ./samples { cards, date }
+import ./samples { cards, date, sheet }
 import ./schedules { Policy }
 
 // Imports one student's deck, and returns the named file.
-fn file_for(name: Str, rows: [Str]) -> Text {
+fn file_for(name: Str, rows: [Str], join_rows: [Str] = []) -> Text {
+  joins = sheet(join_rows)
   boxes = Boxes.parse("1,7") else panic("those are boxes")
   policy = Policy { boxes, start: date("2027-03-02"), daily_limit: 1 }
-  deck = ClassDeck([Deck { cards: cards(rows), ignored_columns: [] }])
-  by_name = Map.of_pairs(files(deck, [Student("민지", cards(rows), policy)], boxes))
+  deck = ClassDeck([Deck { cards: cards(rows), ignored_columns: [] }], joins)
+  by_name = Map.of_pairs(files(deck, [Student("민지", joins.apply(cards(rows)), policy)], boxes))
   by_name.get(name) else panic("that file is written")
 }
 
 // Reads a teacher's file back, since it may have more quotes than it needs.
-fn sheet_for(name: Str, rows: [Str]) -> List<Text> {
-  text = file_for(name, rows).strip_prefix(byte_order_mark) else panic("Excel needs the mark")
+fn sheet_for(name: Str, rows: [Str], join_rows: [Str] = []) -> List<Text> {
+  text =
+    file_for(name, rows, join_rows).strip_prefix(byte_order_mark) else panic("Excel needs the mark")
   csv.rows(text, ',').map(row => row.join("|"))
 }
 
@@ -56,4 +58,14 @@ test "text that a spreadsheet would turn into a date is marked" {
     == "민지|1|'May 5|'5월 5일|1|2027-03-01|2027-03-02|1|overdue"
   expect sheet_for("lost_hints.csv", rows)[1] == "민지|1|'May 5|'5월 5일|recall|'MAY5"
   expect sheet_for("joins.csv", rows)[1] == "'May 5|'5월 5일|1|1||"
+}
+
+test "joins.csv has each wording and unused join, with the word that it ended in" {
+  join_rows: List<Str> = ["pear,배,Pears,", "pears,배,,2배", "Grey,회색,-less,\"없는, 부족한\""]
+  expect sheet_for("joins.csv", old_rows, join_rows)[1..] == [
+    "'-less|없는, 부족한|1|1||",
+    "Grey|회색|0|0|'-less|없는, 부족한",
+    "pear|배|1|0|pears|'2배",
+    "Pears|배|0|1|pears|'2배",
+  ]
 }
