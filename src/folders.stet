@@ -1,9 +1,11 @@
-// Reads the folder of old decks, and saves the folder of results.
+// Reads the folder of old decks and the sheet of joins, and saves the folder of results.
 import file_trees
 import io
 import system
 import unicode
 import ./decks { Deck }
+import ./join_sheets
+import ./joins { Joins }
 import ./tables
 import ./words
 
@@ -72,6 +74,12 @@ fn student_name(file: Str) -> Text? {
   name = words.tidy(stem)
   if name.is_empty() or not extension.equals_no_case_ascii("csv") { return none }
   name
+}
+
+pub fn read_joins(file: Path) -> Joins {
+  claim never uses files except [files.read]
+
+  join_sheets.parse(io.read(file))
 }
 
 // Creates the folder with all of these files, or not at all. Fails if it already exists.

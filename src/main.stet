@@ -11,6 +11,7 @@ import ./reports
 import ./schedules { Policy }
 import ./students { Student }
 import ./summaries
+import ./tables { InvalidTable }
 
 // Moves students' personal flashcard decks into one class deck with fixed review boxes.
 data Options {
@@ -20,6 +21,7 @@ data Options {
   daily_limit: DailyLimit,  // the most imported reviews that a student gets on one day
   // each box's interval in days
   boxes: Boxes = Boxes.parse("1,3,7,14,30") else panic("those are boxes"),
+  joins: cli.File?,  // an earlier import's joins.csv, with to_word or to_meaning filled in
 }
 
 Options is cli.Cli {
@@ -27,20 +29,27 @@ Options is cli.Cli {
   out as "--out FOLDER",
   start as "--start DATE",
   daily_limit as "--daily-limit N",
-  boxes as "--boxes DAYS"
+  boxes as "--boxes DAYS",
+  joins as "--joins FILE"
 }
 
-type Failure = invalid_decks(List<Text>) | cannot_start(Text) | cannot_save(Text)
+type Failure = invalid_input(List<Text>) | cannot_start(Text) | cannot_save(Text)
 
 // Files are only written by `run`, whose claims say what and where.
-claim never uses files except [io.is_within, folders.read_decks, folders.save_new]
+claim never uses files except [
+  io.is_within,
+  folders.read_decks,
+  folders.read_joins,
+  folders.save_new,
+]
+
 claim never uses folders.save_new except [run]
 
 fn main() -> u8 {
   options = cli.read<Options>("classboxes") catch e { return cli.report(e) }
   summary = run(options) catch failure {
     return match failure {
-      :invalid_decks(problems) => report(1, problems)
+      :invalid_input(problems) => report(1, problems)
       :cannot_start(message) => report(2, [message])
       :cannot_save(message) => report(3, [message])
     }
@@ -56,23 +65,38 @@ fn run(options: Options) -> Text {
   claim before reports.files(deck, imported, boxes) {
     boxes == options.boxes
       and last folders.read_decks returned old_decks
-      and identical(deck, ClassDeck(old_decks.map(old_deck => old_deck.deck), Joins.empty()))
-      and are_imported(old_decks, imported, options)
+      and last read_inputs returned (_, joins)
+      and identical(deck, ClassDeck(old_decks.map(old_deck => old_deck.deck), joins))
+      and are_imported(old_decks, joins, imported, options)
   }
 
   claim if succeeds { folders.save_new returned _ }
+
+  // The joins are the given sheet's, and without one there are none.
+  claim before reports.files(_, _, _) {
+    last read_inputs returned (_, joins)
+      and if options.joins is some(sheet) {
+        last folders.read_joins(sheet.path()) returned joins
+      } else {
+        joins.ends.is_empty()
+      }
+  }
 
   // Nothing is saved among the old decks.
   claim before folders.save_new(out, _) { io.is_within(out, options.decks.path()) returned false }
 
   policy = Policy { boxes: options.boxes, start: options.start, daily_limit: options.daily_limit }
-  old_decks = read_old_decks(options)
-  deck = ClassDeck(old_decks.map(old_deck => old_deck.deck), Joins.empty())
+  (old_decks, joins) = read_inputs(options)
+  deck = ClassDeck(old_decks.map(old_deck => old_deck.deck), joins)
 
   var imported = List<Student>()
   for old_deck in old_decks {
-    student = Student(old_deck.student, old_deck.deck.cards, policy) catch OutOfDays(_) {
-      fail Failure.invalid_decks(["{old_deck.student}: the reviews would run past 9999-12-31"])
+    student = Student(
+      old_deck.student,
+      joins.apply(old_deck.deck.cards),
+      policy,
+    ) catch OutOfDays(_) {
+      fail Failure.invalid_input(["{old_deck.student}: the reviews would run past 9999-12-31"])
     }
 
     imported.push(student)
@@ -82,34 +106,49 @@ fn run(options: Options) -> Text {
     fail Failure.cannot_save(e.operator_message())
   }
 
-  summaries.summarize(old_decks, deck, imported, policy.boxes)
+  summaries.summarize(old_decks, deck, imported, policy.boxes, has_sheet: options.joins is not none)
 }
 
-spec fn are_imported(old_decks: [StudentDeck], imported: [Student], options: Options) -> Bool {
+spec fn are_imported(
+  old_decks: [StudentDeck],
+  joins: Joins,
+  imported: [Student],
+  options: Options,
+) -> Bool {
   policy = Policy { boxes: options.boxes, start: options.start, daily_limit: options.daily_limit }
   imported.size == old_decks.size and every at, old_deck in old_decks {
-    imported[at] == Student(old_deck.student, old_deck.deck.cards, policy)
+    imported[at] == Student(old_deck.student, joins.apply(old_deck.deck.cards), policy)
   }
 }
 
-fn read_old_decks(options: Options) -> List<StudentDeck> {
+// A mistake in the sheet is reported along with any in the decks, so a teacher can mend them at
+// once.
+fn read_inputs(options: Options) -> (List<StudentDeck>, Joins) {
   {
     if io.is_within(options.out.path(), options.decks.path()) {
       fail Failure.cannot_start("--out can't be inside the folder of old decks")
     }
 
-    old_decks = folders.read_decks(options.decks.path())
-    if old_decks.is_empty() {
+    var problems = List<Text>(), joins = Joins.empty()
+    old_decks = folders.read_decks(options.decks.path()) catch folders.InvalidFiles(invalid) {
+      problems = invalid.problems
+      []
+    }
+
+    if old_decks.is_empty() and problems.is_empty() {
       fail Failure.cannot_start("{options.decks.text()}: it has no decks")
     }
 
-    old_decks
-  } catch e {
-    fail match e {
-      folders.InvalidFiles(invalid) => Failure.invalid_decks(invalid.problems)
-      io.Error(problem) => Failure.cannot_start("{problem.unquoted()}")
-      Failure(failure) => failure
+    if options.joins is some(sheet) {
+      joins = folders.read_joins(sheet.path()) catch InvalidTable(invalid) {
+        fail Failure.invalid_input(problems + ["{sheet.text()}: {invalid.message}"])
+      }
     }
+
+    if not problems.is_empty() { fail Failure.invalid_input(problems) }
+    (old_decks, joins)
+  } catch io.Error(problem) {
+    fail Failure.cannot_start("{problem.unquoted()}")
   }
 }
 

@@ -11,6 +11,7 @@ pub fn summarize(
   deck: ClassDeck,
   students: [Student],
   boxes: Boxes,
+  has_sheet: Bool,
 ) -> Text {
   reviews = students.flat_map(student => student.reviews)
   longest_delay = reviews.map(review => time.days_between(review.wanted, review.due)).max() else 0
@@ -25,6 +26,12 @@ pub fn summarize(
     Longest postponement in days: {longest_delay}
     Lost hints: {students.sum(student => student.lost_hints.size)}
     """
+
+  if has_sheet {
+    unused = deck.wordings.count((_, wording) => wording.student_count == 0)
+    joined = deck.wordings.count((_, wording) => wording.joined_to is not none) - unused
+    summary.add("\nJoined words: {joined}\nUnused joins: {unused}")
+  }
 
   // Such a column may hold notes of the student's own, which aren't in the report of lost hints.
   ignored = Set.of(old_decks.flat_map(old_deck => old_deck.deck.ignored_columns)).keys()
