@@ -2,6 +2,7 @@
 // Every date is in March 2027, so the model counts in days of that month.
 import server/scenarios { read_file, run_command, write_file }
 import ./main
+import ./samples { expect_same_files }
 
 const start = 10
 const intervals = [2, 4, 8]
@@ -33,6 +34,9 @@ data Card {
   hint: Hint?,
 }
 
+// A row of the teacher's sheet. It may leave blank the parts of its target that are its own.
+data Join { word: Word, target: Word, is_capital: Bool, has_blanks: Bool }
+
 fn date(day: Int) -> Text { "2027-03-{day.zero_pad(2)}" }
 
 fn deck_file(cards: [Card]) -> Text {
@@ -49,6 +53,51 @@ fn deck_file(cards: [Card]) -> Text {
   }
 
   text
+}
+
+fn sheet_file(joins: [Join]) -> Text {
+  var text = "word,meaning,to_word,to_meaning\n"
+  for join in joins {
+    (word, target) = (join.word, join.target)
+    to_word = if join.has_blanks and target.lower == word.lower { "" } else { join.typed(target) }
+    to_meaning = if join.has_blanks and target.meaning == word.meaning {
+      ""
+    } else {
+      target.meaning
+    }
+
+    text.add("{join.typed(word)},{word.meaning},{to_word},{to_meaning}\n")
+  }
+
+  text
+}
+
+fn Join.typed(self, word: Word) -> Text {
+  if @is_capital { word.capital } else { word.lower }
+}
+
+fn moving(joins: [Join]) -> List<Join> { joins.filter(join => join.target != join.word) }
+
+fn end_of(joins: [Join], word: Word) -> Word {
+  join = moving(joins).first_where(join => join.word == word) else return word
+  end_of(joins, join.target)
+}
+
+// Leaves out each row that would give a word a second target or close a loop. joins.tests has
+// those.
+fn without_mistakes(drawn: [Join]) -> List<Join> {
+  var joins = List<Join>()
+  for join in drawn {
+    is_valid = if moving(joins).first_where(other => other.word == join.word) is some(earlier) {
+      join.target == earlier.target
+    } else {
+      end_of(joins, join.target) != join.word
+    }
+
+    if is_valid or join.target == join.word { joins.push(join) }
+  }
+
+  joins
 }
 
 fn of_word(cards: [Card], word: Word) -> List<Card> { cards.filter(card => card.word == word) }
@@ -91,16 +140,22 @@ fn due_days(cards: [Card], limit: Int) -> Map<Word, Int> {
   due
 }
 
-// The cells that name a word in every file.
-fn word_cells(everyone: [Card], word: Word) -> Text {
-  id = words_in(everyone).count(other => Int(other) <= Int(word))
-  "{id},{spelled(everyone, word)}"
+// A word's spelling and meaning. These cards are as the students typed them, before any joining.
+fn spelled(typed: [Card], joins: [Join], word: Word) -> Text {
+  own = of_word(typed, word)
+  is_capital = if own.is_empty() {
+    naming = moving(joins).filter(join => join.target == word)
+      + moving(joins).filter(join => join.word == word)
+    naming[0].is_capital
+  } else {
+    own.count(card => card.is_capital) * 2 > own.size
+  }
+
+  "{if is_capital { word.capital } else { word.lower }},{word.meaning}"
 }
 
-fn spelled(everyone: [Card], word: Word) -> Text {
-  own = of_word(everyone, word)
-  is_capital = own.count(card => card.is_capital) * 2 > own.size
-  "{if is_capital { word.capital } else { word.lower }},{word.meaning}"
+fn learners(cards: [Card], word: Word) -> Int {
+  Student.all.count(student => of_word(cards, word).any(card => card.student == student))
 }
 
 data Results {
@@ -111,25 +166,27 @@ data Results {
   joins: List<Text> = [],
 }
 
-fn expected_results(everyone: [Card], limit: Int) -> Results {
-  var results = Results {}
-  for word in words_in(everyone) {
-    learners =
-      Student.all.count(student => of_word(everyone, word).any(card => card.student == student))
-    results.deck.push("{word_cells(everyone, word)},{learners}")
+fn expected_results(typed: [Card], joins: [Join], limit: Int) -> Results {
+  everyone = typed.map(card => Card { ..card, word: end_of(joins, card.word) })
+  var results = Results {}, word_cells = Map<Word, Text>()
+  for at, word in words_in(everyone) {
+    word_cells[word] = "{at + 1},{spelled(typed, joins, word)}"
+    results.deck.push("{word_cells[word]},{learners(everyone, word)}")
+  }
+
+  for word in Word.all {
+    end = end_of(joins, word)
+    if end == word and of_word(typed, word).is_empty() { continue }
     meanings = words_in(everyone).count(other => other.lower == word.lower)
-    results.joins.push("{spelled(everyone, word)},{learners},{meanings},,")
+    target = if end == word { "," } else { spelled(typed, joins, end) }
+    results.joins.push("{spelled(typed, joins, word)},{learners(typed, word)},{meanings},{target}")
   }
 
   for student in Student.all {
     cards = everyone.filter(card => card.student == student)
     due = due_days(cards, limit)
     for word in words_in(cards) {
-      results.add_rows(
-        "{student.name},{word_cells(everyone, word)}",
-        of_word(cards, word),
-        due[word],
-      )
+      results.add_rows("{student.name},{word_cells[word]}", of_word(cards, word), due[word])
     }
   }
 
@@ -183,28 +240,59 @@ fn rows_of(file: Str) -> List<Text> {
   text.lines()[1..].map(line => copy line)
 }
 
+fn write_decks(cards: [Card]) {
+  for student in Student.all {
+    write_file("decks/{student.name}.csv", deck_file(cards.filter(card => card.student == student)))
+  }
+}
+
+// Returns the summary.
+fn import_decks(limit: Int, options: Str) -> Text {
+  run = run_command("decks --start {date(start)} --daily-limit {limit} --boxes 2,4,8 {options}")
+  expect run.exit_code == 0
+  run.stdout
+}
+
+fn saved_results() -> Results {
+  Results {
+    deck: rows_of("deck"),
+    progress: rows_of("progress"),
+    postponements: rows_of("postponements"),
+    lost_hints: rows_of("lost_hints"),
+    joins: rows_of("joins"),
+  }
+}
+
 test "all five files and the summary match the model" (cards: List<Card>, limit: Limit)
     with scenarios {
   scenarios.run(main.main, autostart: false, () => {
-    for student in Student.all {
-      write_file(
-        "decks/{student.name}.csv",
-        deck_file(cards.filter(card => card.student == student)),
-      )
-    }
+    write_decks(cards)
+    summary = import_decks(limit, "--out out")
+    expected = expected_results(cards, [], limit)
+    expect saved_results() == expected
+    expect summary == expected_summary(expected).join("\n") + "\n"
+  })
+}
 
-    run = run_command("decks --out out --start {date(start)} --daily-limit {limit} --boxes 2,4,8")
-    expect run.exit_code == 0
+test "they match it with any joins, and again when joins.csv is given back" (
+  cards: List<Card>,
+  drawn: List<Join>,
+  limit: Limit,
+) with scenarios {
+  joins = without_mistakes(drawn)
+  sent = Word.all.filter(word => end_of(joins, word) != word)
+  unused = sent.count(word => of_word(cards, word).is_empty())
+  scenarios.run(main.main, autostart: false, () => {
+    write_decks(cards)
+    write_file("sheet.csv", sheet_file(joins))
+    summary = import_decks(limit, "--out out --joins sheet.csv")
+    expected = expected_results(cards, joins, limit)
+    expect saved_results() == expected
+    expect summary
+      == expected_summary(expected).join("\n")
+        + "\nJoined words: {sent.size - unused}\nUnused joins: {unused}\n"
 
-    expected = expected_results(cards, limit)
-    expect Results {
-      deck: rows_of("deck"),
-      progress: rows_of("progress"),
-      postponements: rows_of("postponements"),
-      lost_hints: rows_of("lost_hints"),
-      joins: rows_of("joins"),
-    } == expected
-
-    expect run.stdout == expected_summary(expected).join("\n") + "\n"
+    expect import_decks(limit, "--out again --joins out/joins.csv") == summary
+    expect_same_files("out", "again")
   })
 }
