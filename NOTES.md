@@ -32,7 +32,8 @@ None.
 - The invisible characters are control characters, U+FFFC and all that Unicode calls ignorable, such
   as soft hyphens and marks of text direction. A Hangul filler or an empty braille cell is a space. A
   joiner or a selector still counts where it may change what's before it, such as an emoji or a
-  letter of another script, but never after an English or Korean letter, or a tilde.
+  letter of another script, but never after an English or Korean letter, or a tilde. In a word, that
+  includes a letter that's only stored another way, such as the Kelvin sign for K.
 - The class deck spells a word as most cards do. In a tie it prefers lower case, then any apostrophe
   to a backtick or ´, and then plain characters such as ' to ’.
 - Word ids follow the deck's sorted order, so they can change if the decks do.

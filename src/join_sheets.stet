@@ -42,6 +42,7 @@ fn parse_join(row: Row) -> Join {
 // Returns the cell without the marks that keep a spreadsheet from changing it, or none if it's
 // blank. It's tidied first too, since an invisible character could hide a mark.
 fn text_in(row: Row, column: Str) -> Text? {
-  text = words.tidy(csv.unescape_formula(words.tidy(row.cell(column))))
+  unmarked = csv.unescape_formula(words.tidy(row.cell(column)))
+  text = words.tidy(words.settle(unmarked))
   if text.is_empty() { none } else { text }
 }

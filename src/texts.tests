@@ -4,7 +4,7 @@ import csv
 import unicode
 import server/scenarios { read_file, run_command, write_file }
 import ./main
-import ./samples { header }
+import ./samples { expect_same_files, header }
 import ./words { tidy }
 
 data Cells { spelling: Text, meaning: Text, hint: Text }
@@ -19,7 +19,11 @@ fn import_card(typed: Cells) -> Int {
       + "{quoted(typed.spelling)},{quoted(typed.meaning)},recall,1,2027-03-01,{quoted(typed.hint)}",
   )
 
-  run_command("decks --out out --start 2027-03-02 --daily-limit 1").exit_code
+  import_with("--out out")
+}
+
+fn import_with(options: Str) -> Int {
+  run_command("decks --start 2027-03-02 --daily-limit 1 {options}").exit_code
 }
 
 fn app_rows(file: Str) -> List<List<Text>> {
@@ -79,10 +83,14 @@ fn looks_like_rows(cell: Str) -> Bool {
   })
 }
 
+fn fully_tidy(text: Str) -> Text {
+  if tidy(text) == text { text } else { fully_tidy(tidy(text)) }
+}
+
 test "any text arrives tidied, unless it's blank or damaged" (typed: Cells) with scenarios {
   written = Cells {
-    spelling: tidy(typed.spelling),
-    meaning: tidy(typed.meaning).replace("～", "~").replace("∼", "~").replace("〜", "~"),
+    spelling: fully_tidy(typed.spelling),
+    meaning: fully_tidy(typed.meaning).replace("～", "~").replace("∼", "~").replace("〜", "~"),
     hint: if tidy(typed.hint).is_empty() { "" } else { unicode.trim(typed.hint) },
   }
 
@@ -98,4 +106,79 @@ test "any text arrives tidied, unless it's blank or damaged" (typed: Cells) with
       expect_in_every_file(written)
     }
   })
+}
+
+// Gives back the card's own sheet, then joins the card through that sheet to a plain word, and then
+// joins a plain word to the card's text. Each import's sheet has to give the same files again.
+fn expect_sheets_round_trip(typed: Cells) {
+  if import_card(typed) != 0 { return }
+  expect_round_trip("out")
+
+  shown = app_rows("joins")[0][..2].map(cell => quoted(cell)).join(",")
+  write_file("decks/ben.csv", header + "plain,보통 낱말,recall,0,,")
+  for out, row in Map.of_pairs([
+    ("from", "{shown},plain,보통 낱말"),
+    ("to", "plain,보통 낱말,{shown}"),
+  ]) {
+    write_file("sheet.csv", "word,meaning,to_word,to_meaning\n{row}")
+    expect import_with("--out {out} --joins sheet.csv") == 0
+    expect read_file("{out}/deck.csv")?.lines().size == 2
+    expect_round_trip(out)
+  }
+}
+
+fn expect_round_trip(out: Str) {
+  expect import_with("--out {out}-again --joins {out}/joins.csv") == 0
+  expect_same_files(out, "{out}-again")
+}
+
+test "a word can be joined even if tidying it once leaves a joiner that doesn't count"
+    with scenarios {
+  text = each("\u{212a}\u{200d}", "x\u{301}" + "\u{1dca}\u{200d}".repeat(5))
+  scenarios.run(main.main, autostart: false, () => {
+    expect_sheets_round_trip(Cells { spelling: text, meaning: text, hint: "" })
+    expect read_file("out/deck.csv")?.contains("\u{200d}") == false
+  })
+}
+
+// What a spreadsheet's marks, the quoting or the matching of words might trip over.
+const awkward: List<Text> = [
+  "'",
+  "’",
+  "\"",
+  ",",
+  ";",
+  " ",
+  "\n",
+  "=",
+  "-",
+  "+",
+  "@",
+  "＝",
+  "1",
+  "true",
+  "?",
+  "～",
+  "A",
+  "월",
+  "\u{feff}",
+  "\u{200d}",
+  "\u{301}",
+  "\u{212a}",
+]
+
+fn awkward_text(picks: [u8]) -> Text {
+  picks.map(pick => awkward[Int(pick) % awkward.size]).join("")
+}
+
+test "awkward text can be joined, and survives being given back" (
+  spelling: [u8; 3],
+  meaning: [u8; 4],
+) with scenarios {
+  typed = Cells { spelling: awkward_text(spelling), meaning: awkward_text(meaning), hint: "" }
+  scenarios.run(main.main, autostart: false, () => expect_sheets_round_trip(typed))
+}
+
+test "any text can be joined, and survives being given back" (typed: Cells) with scenarios {
+  scenarios.run(main.main, autostart: false, () => expect_sheets_round_trip(typed))
 }

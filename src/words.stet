@@ -64,6 +64,13 @@ pub fn tidy(text: Str) -> Text {
   unicode.nfc(kept)
 }
 
+// Tidying can leave a joiner where it no longer counts, as when the Kelvin sign becomes a K. This
+// returns text that only needs tidying once, so that a word that's written out reads back the same.
+pub fn settle(take text: Text) -> Text {
+  while text.chars.any(c => is_invisible(c)) and tidy(text) != text { text = tidy(text) }
+  text
+}
+
 fn remove_unseen(text: Str) -> Text {
   claim utf8_chars(result) == as_seen(text.chars.remaining())
 

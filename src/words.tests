@@ -101,3 +101,13 @@ test "different spellings of one meaning are different words" {
   expect Word("resume", "이력서")
     != Word(each("résumé", "CV", "re-sume", "re sume", "resume.", "resume2"), "이력서")
 }
+
+test "settled text is the same after a second tidying, whatever comes before a joiner" {
+  for code in 0..=0x1ffff {
+    c = Char.of(u32(code)) else continue
+    for text in ["a{c}", "a{c}\u{200d}"] {
+      once = tidy(settle(text))
+      expect tidy(once) == once
+    }
+  }
+}
