@@ -40,3 +40,16 @@ check_import academy 20 2000 400000
 # Each review here has to get past all the days that were filled before it.
 make_deck 200000 > backlog/student.csv
 check_import backlog 1 200000 200000
+
+# One chain runs through all of those words, and its result has to survive being given back.
+awk 'BEGIN {
+  print "word,meaning,to_word,to_meaning"
+  for (word = 0; word < 200000; word++)
+    printf "word%d,뜻%d,word%d,뜻%d\n", word / 2, word % 2, (word + 1) / 2, (word + 1) % 2
+}' > chain.csv
+"$PROGRAM" backlog --out chained --start 2027-03-02 --daily-limit 1 --joins chain.csv > summary
+grep -qx 'Words in the class deck: 1' summary
+grep -qx 'Joined words: 200000' summary
+grep -qx 'Lost hints: 200000' summary
+"$PROGRAM" backlog --out again --start 2027-03-02 --daily-limit 1 --joins chained/joins.csv > summary
+diff -r chained again

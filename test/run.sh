@@ -41,6 +41,18 @@ expect_rows out/joins.csv 'bank,둑,1,2,,' 'bank,은행,1,2,,'
 # The results hold personal hints, so nobody else may read them, though the umask would allow it.
 test -z "$(ls -ld out out/* | cut -c5-10 | tr -d '\n-')"
 
+# The teacher fills in the sheet where it was saved, and imports again.
+sed 's/^bank,둑,1,2,,/&은행/' out/joins.csv > filled
+cp filled out/joins.csv
+expect_exit 0 decks --out joined --joins out/joins.csv
+expect_rows joined/deck.csv '1,bank,은행,1'
+expect_rows joined/joins.csv 'bank,둑,1,1,bank,은행' 'bank,은행,1,1,,'
+cmp filled out/joins.csv
+expect_exit 2 decks --out unread --joins missing.csv
+grep -q 'missing.csv: no such file' stderr
+expect_exit 2 decks --out unread --joins out
+test ! -e unread
+
 expect_exit 3 decks --out out
 ln -s decks link
 expect_exit 2 decks --out link/out
