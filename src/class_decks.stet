@@ -71,6 +71,11 @@ fn count_usage(old_decks: [Deck]) -> Map<Word, Usage> {
 }
 
 fn gather_students(usage_by_word: Map<Word, Usage>, joins: Joins) -> Map<Word, Set<Int>> {
+  claim every word, _ in usage_by_word { result.has(joins.end_of(word)) }
+  claim every end, _ in result {
+    any word, _ in usage_by_word { joins.end_of(word) == end }
+  }
+
   var students_by_end = Map<Word, Set<Int>>()
   for word, usage in usage_by_word {
     students_by_end.get_or_insert(joins.end_of(word), Set()).add_all(usage.students)
