@@ -86,18 +86,17 @@ fn gather_students(usage_by_word: Map<Word, Usage>, joins: Joins) -> Map<Word, S
 
 fn list_wordings(usage_by_word: Map<Word, Usage>, joins: Joins) -> Map<Word, Wording> {
   unused = joins.ends.keys().filter(word => not usage_by_word.has(word))
-  Map.of(
-    (usage_by_word.keys() + unused).sorted(),
-    word => (
-      word,
-      Wording {
-        spelling: spell(word, usage_by_word, joins),
-        student_count: usage_by_word.get(word)?.students.size else 0,
-        joined_to: joins.ends.get(word)
-          .map(end => Target { spelling: spell(end, usage_by_word, joins), meaning: end.meaning }),
-      },
-    ),
-  )
+  var wordings = Map<Word, Wording>()
+  for word in (usage_by_word.keys() + unused).sorted() {
+    wordings[word] = Wording {
+      spelling: spell(word, usage_by_word, joins),
+      student_count: usage_by_word.get(word)?.students.size else 0,
+      joined_to: joins.ends.get(word)
+        .map(end => Target { spelling: spell(end, usage_by_word, joins), meaning: end.meaning }),
+    }
+  }
+
+  wordings
 }
 
 // Only a word's own cards vote, so that a misspelling can't outvote the word that it's joined to.

@@ -121,8 +121,7 @@ spec fn are_imported(
   }
 }
 
-// A mistake in the sheet is reported along with any in the decks, so a teacher can mend them at
-// once.
+// A mistake in the sheet is reported with any in the decks, so a teacher can mend them all at once.
 fn read_inputs(options: Options) -> (List<StudentDeck>, Joins) {
   {
     if io.is_within(options.out.path(), options.decks.path()) {
