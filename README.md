@@ -10,6 +10,44 @@ spreads the first reviews under a daily limit.
 `--start` is the first day of reviews in the class app. If the app's intervals aren't 1, 3, 7, 14
 and 30 days, give them as `--boxes 2,5,10`. The command prints a short summary.
 
+## Joining the wordings of one word
+The program never guesses that `은행` and `은행(금융)` are one meaning, or that `colour` is `color`. A
+teacher decides that once, in a sheet, between two imports.
+
+1. Import as above, and open `results/joins.csv` in Excel. It has a row for each wording. `students`
+   is how many students have it, and `meanings` is how many words in the class deck have its
+   spelling. Start with the rows that have few students, or several meanings.
+2. In each row that should become another word, fill in `to_word`, `to_meaning` or both. A blank one
+   stands for the row's own. Leave the other rows alone, or delete them.
+
+       word,meaning,students,meanings,to_word,to_meaning
+       bank,은행,14,2,,
+       bank,은행(금융),2,2,,은행
+       colour,색,1,1,color,
+
+3. Save it as "CSV UTF-8", outside the folder of decks, and import again into a new folder.
+
+       out/classboxes sample --out joined --start 2027-03-02 --daily-limit 2 --joins results/joins.csv
+
+4. Check the summary. `Joined words` counts the words on cards that were sent to another, and
+   `Unused joins` the joined words that are on no card. That's normal if one sheet serves several
+   classes, but it's also how a mistyped `word` or `meaning` shows.
+5. Give the app the files in `joined`. To join more, carry on from `joined/joins.csv`, which shows
+   where each word ended and keeps the unused joins. Unedited, it gives the same five files again.
+
+Joined cards are one word, with one box from the weakest of them, one review and all their hints.
+Joins are followed to the end, so A to B and B to C put all three in C. A target needn't be on any
+card, so a mistyped one makes a new word.
+
+Words match as they do in decks. The `'` that the sheet puts before text such as `1월` or `-able` is
+optional and isn't part of it, while `'tis` keeps its own. If a word has its own `'` and needs the
+mark too, type both, as the sheet does in `''90s`.
+
+The sheet needs the columns `word`, `meaning`, `to_word` and `to_meaning`, in any order, and others
+are ignored. It's never changed. It's refused for bad CSV, a missing column, a blank word or meaning,
+a cell of several lines, a meaning that was saved as question marks, two rows that send one word to
+different targets, or a loop.
+
 ## What it reads
 A folder like [sample/](sample), with a UTF-8 file named `STUDENT.csv` for each student, and a row
 for each card. It needs these six columns, in any order.
@@ -56,14 +94,21 @@ The teacher's files are made for Excel, with a `'` before any text that it might
 includes most text with a digit. The app's files hold what students typed with no such mark, so
 don't open those in a spreadsheet.
 
-It exits with 1 if a deck has a mistake, 2 for a wrong option or input that can't be read, and 3 if
-the results can't be saved. If the summary can't be printed, it exits with 101, though the results
-have been saved.
+It exits with 1 if a deck or the sheet has a mistake, 2 for a wrong option or input that can't be
+read, and 3 if the results can't be saved. If the summary can't be printed, it exits with 101, though
+the results have been saved.
 
 ## What's proved
-The proofs start from the cards as they were read, and end at the lists that are turned into CSV.
+The proofs start from the cards and the sheet's rows as they were read, and end at the lists that are
+turned into CSV.
 
-For each student:
+For a sheet that's accepted:
+- Each word ends where following the rows from it stops, so different words become one exactly when
+  the rows lead them to the same word. No two rows send one word straight to different targets, and
+  there's no loop.
+- Joining keeps every card, and changes only its word. Without a sheet, no word is joined.
+
+For each student, where a word's cards are all those that end in it:
 - Each word appears exactly once. It's in the highest box whose interval is no longer than its
   weakest card earned, or in the first box if there's none.
 - A word is wanted on its cards' earliest date, or as many days after the start as its weakest card
@@ -80,22 +125,24 @@ For each student:
   calendar, which ends on 9999-12-31, than there are cards.
 
 For the class:
-- The class deck has every card's word and no other, and no two words share an id.
-- Two meanings of a spelling are one word exactly when they have the same visible characters, gaps
-  and joiners, such as the one inside an emoji. Extra spaces, other invisible characters, how an
-  accent or a Hangul syllable is stored, and the choice of `~`, `～`, `∼` or `〜` make no difference.
-  No visible character is dropped.
+- The class deck has the word that each card ends in and no other, and no two words share an id.
+- Before joining, two meanings of a spelling are one word exactly when they have the same visible
+  characters, gaps and joiners, such as the one inside an emoji. Extra spaces, other invisible
+  characters, how an accent or a Hangul syllable is stored, and the choice of `~`, `～`, `∼` or `〜`
+  make no difference. No visible character is dropped.
 - The reports are given that deck and every student who was read, scheduled with the command's own
-  options. Saving those reports is the only step that writes a file, and it only runs once `--out`
-  has been found to be outside the folder of old decks.
+  options and sheet. Saving those reports is the only step that writes a file, and it only runs once
+  `--out` has been found to be outside the folder of old decks.
 
 The proofs rely on the claims of Stet's own libraries, and don't rule out a crash.
 
 ## What's only tested
 - Reading the options and the decks, that valid ones are accepted, and that damaged or hidden decks
   are refused.
-- Writing the lists as CSV. A plain model checks all five files and the summary on generated decks,
-  and generated text is followed from a deck into each file.
+- Reading the sheet, with its blank cells and `'` marks, and that a valid one is accepted.
+- Writing the lists as CSV. A plain model checks all five files and the summary on generated decks
+  and joins, and generated text is followed from a deck into each file.
+- The rows and counts of `joins.csv`, and that giving it back unedited gives the same five files.
 - Which spellings count as the same, and which of them the class deck shows.
 - Which invisible characters are kept as joiners, and which count as a gap. Every one in Unicode is
   tried on English and Korean text.
@@ -103,7 +150,8 @@ The proofs rely on the claims of Stet's own libraries, and don't rule out a cras
   for each word, and the order of rows.
 - That the five files appear together or not at all, through simulated kills, power cuts, disk
   failures and simultaneous runs, and that only their owner can read them.
-- Size: 200 students with 6,000 cards each take a few seconds and about 600 MB.
+- Size: 200 students with 6,000 cards each take a few seconds and about 650 MB. A chain of 200,000
+  joins takes a few seconds too.
 
 ## What's checked at run time
 - Whether `--out` is inside the folder of old decks, even through a link.
