@@ -9,7 +9,7 @@ None.
 3. Different words, such as two meanings of one spelling, become one exactly when the teacher's joins
    lead them to the same word.
 4. I never have more imported reviews on one day than the daily limit.
-5. Every review that's put off is listed, and none is put off past a day that had room for it.
+5. Every review that's put off is listed, and none is put off past an open day that had room for it.
 6. My words aren't pulled forward into a pileup: none comes up before one of its cards needs it.
 7. Every personal hint that I lose is in the report, and nothing that I didn't write is.
 8. The old decks and the teacher's sheet are never changed, and the new files appear all together or
@@ -18,6 +18,8 @@ None.
    rule 1 goes by the weakest card of all its wordings.
 10. Giving an import's `joins.csv` back unedited, with the same decks and options, gives the same five
     files.
+11. None of my imported reviews falls on a day off.
+12. Days off never change a word's box, or make its review earlier than it would be without them.
 
 ## Other rules
 - The old decks and the results are CSV files, in the formats that README.md gives.
@@ -51,7 +53,16 @@ None.
 - A postponement may make a word wait longer than its weakest card earned, once. Rule 1 is about the
   box.
 - The daily limit counts only each word's first review in the class app. Repeats are up to the app.
-- Every day of the week takes reviews, and no review is brought forward to fill a quiet day.
+- Every day that isn't in `--days-off` takes reviews, and no review is brought forward to fill a quiet
+  day.
+- Days off don't change the day that a word is wanted, or the order on a full day. So a weak word from
+  a closed Saturday can take Monday from a stronger word that was due then, whose reason is
+  `daily_limit`.
+- A review waits from the day it's wanted, or from the start if that's later. Its reason has
+  `daily_limit` if it waits through an open day, and `day_off` if it waits through a day off, even one
+  that it only reached because of the limit.
+- Any kind of space around an item of `--days-off` is ignored. If the option is given twice, the last
+  list counts, as with the other options.
 - An overdue word that moves to the start counts as postponed. So does a never-studied word that
   doesn't fit on the first day.
 - A hint that's on several cards of a word, in exactly the same characters, is reported once, with
