@@ -1,15 +1,18 @@
-// Books one student's reviews, so that no day gets more than the daily limit.
+// Books one student's reviews, so that no day gets more than the daily limit, and a day off gets
+// none.
 import time { Date }
+import ./days_off { DaysOff }
 
 pub type DailyLimit = Int where it >= 1, "must be at least 1"
 
 pub type Calendar {
   pub readonly limit: DailyLimit,
+  pub readonly days_off: DaysOff,
   booked: Map<Date, Int> = Map(),
   // Shortcuts over runs of full days. Without them, a long backlog would take quadratic time.
   full_until: Map<Date, Date> = Map(),
 }
-  claim every day: Date { 0 <= @count(day) <= @limit }
+  claim every day: Date { 0 <= @count(day) <= @capacity(day) }
   claim every from, until in @full_until { from < until and @is_full(from, until) }
 
 // Every day up to the last that a Date can hold, 9999-12-31, is full.
@@ -19,26 +22,32 @@ const last_day = Date.of(9999, 12, 31) else panic("that's a date")
 
 pub spec fn days_left(day: Date) -> Int { time.days_between(day, last_day) }
 
-pub fn Calendar.new(limit: DailyLimit) -> Calendar {
-  claim result.limit == limit and every day: Date { result.count(day) == 0 }
+pub fn Calendar.new(limit: DailyLimit, days_off: DaysOff) -> Calendar {
+  claim result.limit == limit and result.days_off == days_off
+  claim every day: Date { result.count(day) == 0 }
 
-  Calendar { limit }
+  Calendar { limit, days_off }
 }
 
 pub fn Calendar.count(self, day: Date) -> Int { @booked.get(day) else 0 }
 
+// A day off has no room, so it's always full.
+pub fn Calendar.capacity(self, day: Date) -> Int {
+  if @days_off.has(day) { 0 } else { @limit }
+}
+
 // Whether every day from `from` up to the day before `until` is full.
 pub spec fn Calendar.is_full(self, from: Date, until: Date) -> Bool {
   every day: Date {
-    if from <= day < until { @count(day) == @limit }
+    if from <= day < until { @count(day) == @capacity(day) }
   }
 }
 
 // Books a review on the first day with room, from `wanted` on, and returns that day.
 pub fn Calendar.book(edit self, wanted: Date) -> Date {
-  claim @limit == old @limit
+  claim @limit == old @limit and @days_off == old @days_off
   claim if fails {
-    (old self).is_full(wanted, last_day) and (old self).count(last_day) == @limit
+    (old self).is_full(wanted, last_day) and (old self).count(last_day) == @capacity(last_day)
   }
 
   claim if succeeds { wanted <= result and (old self).is_full(wanted, result) }
@@ -47,7 +56,7 @@ pub fn Calendar.book(edit self, wanted: Date) -> Date {
   }
 
   var day = wanted, passed = List<Date>()
-  while @count(day) == @limit {
+  while @count(day) == @capacity(day) {
     invariant wanted <= day and @is_full(wanted, day)
     invariant every full_day in passed { wanted <= full_day < day }
 

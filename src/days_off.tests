@@ -1,11 +1,9 @@
-import ./samples { date }
-
-fn parsed(text: Str) -> DaysOff { DaysOff.parse(text) else panic("those are days off") }
+import ./samples { closed_on, date }
 
 // Returns which of the first nine days of March 2027 are off. The first is a Monday.
 fn off_in_march(text: Str) -> List<Int> {
   days = date("2027-03-01").through(date("2027-03-09"))
-  days.filter(day => parsed(text).has(day)).map(day => Int(day.day))
+  days.filter(day => closed_on(text).has(day)).map(day => Int(day.day))
 }
 
 test "a weekday is off every week, and a date once" {
@@ -17,7 +15,7 @@ test "a weekday is off every week, and a date once" {
 }
 
 test "case, spaces, order and repeats make no difference" {
-  expect "{parsed("SUN, 2027-02-09,Sat ,2027-02-08,sun,\u{3000}2027-02-09\u{a0},2027-02-06")}"
+  expect "{closed_on("SUN, 2027-02-09,Sat ,2027-02-08,sun,\u{3000}2027-02-09\u{a0},2027-02-06")}"
     == "sat,sun,2027-02-08,2027-02-09"
 }
 
@@ -46,7 +44,7 @@ test "counting agrees with going through the days" (
     return
   }
 
-  days_off = if items.is_empty() { DaysOff.empty() } else { parsed(items.join(",")) }
+  days_off = if items.is_empty() { DaysOff.empty() } else { closed_on(items.join(",")) }
   are_off = days.map(day => weekdays.has(day.weekday()) or offsets.any(at => days[at] == day))
   expect days.map(day => days_off.has(day)) == are_off
 

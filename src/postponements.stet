@@ -1,32 +1,49 @@
 // Lists the reviews that come later than they would have in the old deck.
 import time { Date }
-import ./schedules { Review }
+import ./schedules { Policy, Review }
 
-pub type Reason = overdue | daily_limit | overdue_and_daily_limit
+pub data Reason { is_overdue: Bool, passed_full_day: Bool, passed_day_off: Bool }
 pub data Postponement { review: Review, reason: Reason }
 
-pub fn list(reviews: [Review], start: Date) -> List<Postponement> {
+pub fn list(reviews: [Review], policy: Policy) -> List<Postponement> {
   claim every review in reviews {
     result.any(listed => listed.review == review) == (review.due > review.wanted)
   }
 
   claim result.map(listed => listed.review) == reviews.filter(review => review.due > review.wanted)
-  claim every listed in result { listed.has_true_reason(start) }
+  claim every listed in result { listed.has_true_reason(policy) }
 
   reviews
     .filter(review => review.due > review.wanted)
-    .map(review => Postponement { review, reason: reason_for(review, start) })
+    .map(review => Postponement { review, reason: reason_for(review, policy) })
 }
 
-fn reason_for(review: Review, start: Date) -> Reason {
-  if review.wanted >= start { return :daily_limit }
-  if review.due == start { :overdue } else { :overdue_and_daily_limit }
+fn reason_for(review: Review, policy: Policy) -> Reason {
+  from = max(review.wanted, policy.start)
+  closed_days = policy.days_off.count(from, review.due)
+  Reason {
+    is_overdue: review.wanted < policy.start,
+    passed_full_day: closed_days < time.days_between(from, review.due),
+    passed_day_off: closed_days > 0,
+  }
 }
 
-// The reason names the backlog exactly when the word was wanted before the start, and the daily
-// limit exactly when the word missed the first day that it could have had.
-pub spec fn Postponement.has_true_reason(self, start: Date) -> Bool {
-  (@reason is :overdue | :overdue_and_daily_limit) == (@review.wanted < start)
-    and (@reason is :daily_limit | :overdue_and_daily_limit)
-      == (@review.due != max(@review.wanted, start))
+pub fn Reason.name(self) -> Text {
+  var parts = List<Str>()
+  if @is_overdue { parts.push("overdue") }
+  if @passed_full_day { parts.push("daily_limit") }
+  if @passed_day_off { parts.push("day_off") }
+  parts.join("_and_")
+}
+
+// The reason names the backlog exactly when the word was wanted before the start. From the start
+// on, it names the daily limit exactly when the word waited through an open day, and a day off
+// exactly when it waited through one.
+pub spec fn Postponement.has_true_reason(self, policy: Policy) -> Bool {
+  from = max(@review.wanted, policy.start)
+  @reason.is_overdue == (@review.wanted < policy.start)
+    and @reason.passed_full_day
+      == (any day: Date { from <= day < @review.due and not policy.days_off.has(day) })
+    and @reason.passed_day_off
+      == (any day: Date { from <= day < @review.due and policy.days_off.has(day) })
 }

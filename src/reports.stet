@@ -66,7 +66,7 @@ fn postponements_csv(deck: ClassDeck, students: [Student]) -> Text {
           "{review.wanted}",
           "{review.due}",
           "{time.days_between(review.wanted, review.due)}",
-          listed.reason.name,
+          listed.reason.name(),
         ]
       )
     }

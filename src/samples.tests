@@ -1,6 +1,7 @@
 // Short ways for tests to write their inputs, and to compare their results.
 import time { Date }
 import server/scenarios { read_file }
+import ./days_off { DaysOff }
 import ./decks { Card }
 import ./join_sheets
 import ./joins { Joins }
@@ -8,6 +9,8 @@ import ./joins { Joins }
 pub const header = "word,meaning,skill,interval_days,due,hint\n"
 
 pub fn date(text: Str) -> Date { Date.parse(text) else panic("that's a date") }
+
+pub fn closed_on(list: Str) -> DaysOff { DaysOff.parse(list) else panic("those are days off") }
 
 // Each row is a line of an old deck.
 pub fn cards(rows: [Str]) -> List<Card> { decks.parse(header + rows.join("\n")).cards }

@@ -2,11 +2,17 @@
 import time { Date }
 import ./boxes { Boxes }
 import ./calendars { Calendar, DailyLimit, days_left }
+import ./days_off { DaysOff }
 import ./decks { Card, Skill }
 import ./standings { Standing }
 import ./words { Word }
 
-pub data Policy { boxes: Boxes, start: Date, daily_limit: DailyLimit }
+pub data Policy {
+  boxes: Boxes,
+  start: Date,
+  daily_limit: DailyLimit,
+  days_off: DaysOff = DaysOff.empty(),
+}
 
 pub data Review {
   word: Word,
@@ -30,6 +36,10 @@ pub fn schedule(cards: [Card], policy: Policy) -> List<Review> {
 
   claim if succeeds { is_within_limit(result, policy.daily_limit) }
   claim if succeeds {
+    every review in result { not policy.days_off.has(review.due) }
+  }
+
+  claim if succeeds {
     every review in result { review.is_on_first_free_day(result, policy) }
   }
 
@@ -42,7 +52,7 @@ pub fn schedule(cards: [Card], policy: Policy) -> List<Review> {
   }
 
   queue = queue_words(cards, policy.start)
-  var calendar = Calendar(policy.daily_limit), reviews = List<Review>()
+  var calendar = Calendar(policy.daily_limit, policy.days_off), reviews = List<Review>()
   for at, entry in queue {
     // Each review uses up at most one of the days that are spare at the calendar's end.
     invariant if fits_in_calendar(cards, policy.start) { calendar.has_spare_days(cards.size - at) }
@@ -115,11 +125,13 @@ pub spec fn is_within_limit(reviews: [Review], limit: Int) -> Bool {
   every day: Date { load(reviews, day) <= limit }
 }
 
-// The review is neither early nor in the past, and it isn't put off past a day that has room for
-// it.
+// The review is neither early nor in the past, and it isn't put off past an open day that has room
+// for it.
 pub spec fn Review.is_on_first_free_day(self, reviews: [Review], policy: Policy) -> Bool {
   max(@wanted, policy.start) <= @due and every day: Date {
-    if max(@wanted, policy.start) <= day < @due { load(reviews, day) == policy.daily_limit }
+    if max(@wanted, policy.start) <= day < @due {
+      policy.days_off.has(day) or load(reviews, day) == policy.daily_limit
+    }
   }
 }
 
@@ -163,13 +175,13 @@ pub spec fn Review.has_earned_box(self, cards: [Card], boxes: Boxes) -> Bool {
 // The word is wanted as soon as one of its cards needs a review, and no sooner. A card needs one on
 // its old date, or once the days that it earned have passed since the start.
 pub spec fn Review.is_wanted_when_needed(self, cards: [Card], start: Date) -> Bool {
-  days_off = time.days_between(start, @wanted)
+  days_after_start = time.days_between(start, @wanted)
   every card in cards {
     if card.word == @word {
-      days_off <= card.earned_days and if card.due is some(due) { @wanted <= due }
+      days_after_start <= card.earned_days and if card.due is some(due) { @wanted <= due }
     }
   }
     and any card in cards {
-      card.word == @word and (card.due == @wanted or card.earned_days == days_off)
+      card.word == @word and (card.due == @wanted or card.earned_days == days_after_start)
     }
 }

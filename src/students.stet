@@ -48,6 +48,10 @@ pub fn Student.new(name: Str, cards: [Card], policy: Policy) -> Student {
   }
 
   claim if succeeds {
+    every review in result.reviews { not policy.days_off.has(review.due) }
+  }
+
+  claim if succeeds {
     every review in result.reviews { review.is_on_first_free_day(result.reviews, policy) }
   }
 
@@ -87,14 +91,14 @@ pub fn Student.new(name: Str, cards: [Card], policy: Policy) -> Student {
   }
 
   claim if succeeds {
-    every listed in result.postponements { listed.has_true_reason(policy.start) }
+    every listed in result.postponements { listed.has_true_reason(policy) }
   }
 
   reviews = schedules.schedule(cards, policy).sorted_by(review => review.word)
   Student {
     name,
     reviews,
-    postponements: postponements.list(reviews, policy.start),
+    postponements: postponements.list(reviews, policy),
     lost_hints: hints.collect(cards).sorted_by(lost => lost.word),
   }
 }
