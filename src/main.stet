@@ -5,6 +5,7 @@ import time { Date }
 import ./boxes { Boxes }
 import ./calendars { DailyLimit, OutOfDays }
 import ./class_decks { ClassDeck }
+import ./days_off { DaysOff }
 import ./folders { StudentDeck }
 import ./joins { Joins }
 import ./reports
@@ -21,7 +22,8 @@ data Options {
   daily_limit: DailyLimit,  // the most imported reviews that a student gets on one day
   // each box's interval in days
   boxes: Boxes = Boxes.parse("1,3,7,14,30") else panic("those are boxes"),
-  joins: cli.File?,  // an earlier import's joins.csv, with to_word or to_meaning filled in
+  joins: cli.File?,    // an earlier import's joins.csv, with to_word or to_meaning filled in
+  days_off: DaysOff?,  // weekdays and dates with no reviews, such as sat,sun,2027-05-05
 }
 
 Options is cli.Cli {
@@ -30,7 +32,8 @@ Options is cli.Cli {
   start as "--start DATE",
   daily_limit as "--daily-limit N",
   boxes as "--boxes DAYS",
-  joins as "--joins FILE"
+  joins as "--joins FILE",
+  days_off as "--days-off DAYS"
 }
 
 type Failure = invalid_input(List<Text>) | cannot_start(Text) | cannot_save(Text)
@@ -85,7 +88,13 @@ fn run(options: Options) -> Text {
   // Nothing is saved among the old decks.
   claim before folders.save_new(out, _) { io.is_within(out, options.decks.path()) returned false }
 
-  policy = Policy { boxes: options.boxes, start: options.start, daily_limit: options.daily_limit }
+  policy = Policy {
+    boxes: options.boxes,
+    start: options.start,
+    daily_limit: options.daily_limit,
+    days_off: options.days_off else DaysOff.empty(),
+  }
+
   (old_decks, joins) = read_inputs(options)
   deck = ClassDeck(old_decks.map(old_deck => old_deck.deck), joins)
 
@@ -115,7 +124,13 @@ spec fn are_imported(
   imported: [Student],
   options: Options,
 ) -> Bool {
-  policy = Policy { boxes: options.boxes, start: options.start, daily_limit: options.daily_limit }
+  policy = Policy {
+    boxes: options.boxes,
+    start: options.start,
+    daily_limit: options.daily_limit,
+    days_off: options.days_off else DaysOff.empty(),
+  }
+
   imported.size == old_decks.size and every at, old_deck in old_decks {
     imported[at] == Student(old_deck.student, joins.apply(old_deck.deck.cards), policy)
   }
