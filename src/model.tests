@@ -1,6 +1,7 @@
 // Compares the whole command with a slow, plain model, which calls none of the program's code.
-// Every date is in March 2027, so the model counts in days of that month.
-import server/scenarios { read_file, run_command, write_file }
+// It counts days from Monday 2027-03-01, which is day 1.
+import time { Date }
+import server/scenarios { CommandResult, read_file, run_command, write_file }
 import ./main
 import ./samples { expect_same_files }
 
@@ -21,6 +22,8 @@ type Skill = listening | reading | recall
 type Hint = picture | rhyme
 type Interval = Int where 0 <= it <= 9
 type Day = Int where 7 <= it <= 14
+type Weekday = mon | tue | wed | thu | fri | sat | sun
+type DayOff = weekly(Weekday) | once(Day)
 type Limit = Int where 1 <= it <= 3
 
 data Study { interval: Interval, due: Day }
@@ -37,7 +40,25 @@ data Card {
 // A row of the teacher's sheet. It may leave blank the parts of its target that are its own.
 data Join { word: Word, target: Word, is_capital: Bool, has_blanks: Bool }
 
-fn date(day: Int) -> Text { "2027-03-{day.zero_pad(2)}" }
+fn date(day: Int) -> Text {
+  "{Date.of(2027, 3, 1)?.plus_days(day - 1) else panic("that's a date")}"
+}
+
+fn is_off(days_off: [DayOff], day: Int) -> Bool {
+  days_off.any(off => match off {
+    :weekly(weekday) => Int(weekday) == (day - 1) % 7
+    :once(holiday) => holiday == day
+  })
+}
+
+fn days_off_option(days_off: [DayOff]) -> Text {
+  items = days_off.map(off => match off {
+    :weekly(weekday) => "{weekday.name}"
+    :once(holiday) => date(holiday)
+  })
+
+  if items.is_empty() { "" } else { "--days-off {items.join(",")}" }
+}
 
 fn deck_file(cards: [Card]) -> Text {
   var text = "word,meaning,skill,interval_days,due,hint\n"
@@ -122,10 +143,11 @@ fn wanted(cards: [Card]) -> Int {
   day
 }
 
-// Goes through the days, and fills each with the most urgent of the words that are waiting.
-fn due_days(cards: [Card], limit: Int) -> Map<Word, Int> {
+// Goes through the open days, and fills each with the most urgent of the words that are waiting.
+fn due_days(cards: [Card], limit: Int, days_off: [DayOff]) -> Map<Word, Int> {
   var due = Map<Word, Int>()
-  for day in start..=31 {
+  for day in start..=start + 7 * 7 {
+    if is_off(days_off, day) { continue }
     waiting =
       words_in(cards).filter(word => not due.has(word) and wanted(of_word(cards, word)) <= day)
     most_urgent_first = waiting.sorted_by(word => {
@@ -166,7 +188,7 @@ data Results {
   joins: List<Text> = [],
 }
 
-fn expected_results(typed: [Card], joins: [Join], limit: Int) -> Results {
+fn expected_results(typed: [Card], joins: [Join], limit: Int, days_off: [DayOff] = []) -> Results {
   everyone = typed.map(card => Card { ..card, word: end_of(joins, card.word) })
   var results = Results {}, word_cells = Map<Word, Text>()
   for at, word in words_in(everyone) {
@@ -184,23 +206,30 @@ fn expected_results(typed: [Card], joins: [Join], limit: Int) -> Results {
 
   for student in Student.all {
     cards = everyone.filter(card => card.student == student)
-    due = due_days(cards, limit)
+    due = due_days(cards, limit, days_off)
     for word in words_in(cards) {
-      results.add_rows("{student.name},{word_cells[word]}", of_word(cards, word), due[word])
+      results.add_rows(
+        "{student.name},{word_cells[word]}",
+        of_word(cards, word),
+        due[word],
+        days_off,
+      )
     }
   }
 
   results
 }
 
-fn Results.add_rows(edit self, subject: Str, cards: [Card], due: Int) {
+fn Results.add_rows(edit self, subject: Str, cards: [Card], due: Int, days_off: [DayOff]) {
   missing = Skill.all.filter(skill => not cards.any(card => card.skill == skill))
   @progress.push("{subject},{box(cards)},{intervals[box(cards) - 1]},{date(due)},{names(missing)}")
 
   was_due = wanted(cards)
-  var reasons = List<Text>()
+  var waited = List<Int>(), reasons = List<Text>()
+  for day in max(was_due, start)..due { waited.push(day) }
   if was_due < start { reasons.push("overdue") }
-  if due > start and due > was_due { reasons.push("daily_limit") }
+  if waited.any(day => not is_off(days_off, day)) { reasons.push("daily_limit") }
+  if waited.any(day => is_off(days_off, day)) { reasons.push("day_off") }
   if due > was_due {
     @postponements.push(
       "{subject},{box(cards)},{date(was_due)},{date(due)},{due - was_due},{reasons.join("_and_")}"
@@ -246,9 +275,13 @@ fn write_decks(cards: [Card]) {
   }
 }
 
+fn run_import(limit: Int, options: Str) -> CommandResult {
+  run_command("decks --start {date(start)} --daily-limit {limit} --boxes 2,4,8 {options}")
+}
+
 // Returns the summary.
 fn import_decks(limit: Int, options: Str) -> Text {
-  run = run_command("decks --start {date(start)} --daily-limit {limit} --boxes 2,4,8 {options}")
+  run = run_import(limit, options)
   expect run.exit_code == 0
   run.stdout
 }
@@ -293,6 +326,38 @@ test "they match it with any joins, and again when joins.csv is given back" (
         + "\nJoined words: {sent.size - unused}\nUnused joins: {unused}\n"
 
     expect import_decks(limit, "--out again --joins out/joins.csv") == summary
+    expect_same_files("out", "again")
+  })
+}
+
+test "they match it with any days off, which change no box and bring nothing forward" (
+  cards: List<Card>,
+  drawn: List<Join>,
+  limit: Limit,
+  days_off: List<DayOff>,
+) with scenarios {
+  joins = without_mistakes(drawn)
+  scenarios.run(main.main, autostart: false, () => {
+    write_decks(cards)
+    write_file("sheet.csv", sheet_file(joins))
+    options = "--out out --joins sheet.csv {days_off_option(days_off)}"
+    if Weekday.all.all(weekday => days_off.has(:weekly(weekday))) {
+      expect run_import(limit, options).exit_code == 2
+      return
+    }
+
+    summary = import_decks(limit, options)
+    expected = expected_results(cards, joins, limit, days_off)
+    expect saved_results() == expected
+    expect summary.lines()[..9].join("\n") == expected_summary(expected).join("\n")
+
+    for at, always_open in expected_results(cards, joins, limit).progress {
+      expect cell(expected.progress[at], 4) == cell(always_open, 4)
+      expect cell(expected.progress[at], 6) >= cell(always_open, 6)
+    }
+
+    expect import_decks(limit, "--out again --joins out/joins.csv {days_off_option(days_off)}")
+      == summary
     expect_same_files("out", "again")
   })
 }
