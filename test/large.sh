@@ -41,6 +41,23 @@ check_import academy 20 2000 400000
 make_deck 200000 > backlog/student.csv
 check_import backlog 1 200000 200000
 
+# Only Tuesdays are open, and the first 28 days of every month are off for 30 years, which is a list
+# of 110 KB. Each review waits at least a week for each one before it.
+holidays=$(awk 'BEGIN {
+  for (year = 2027; year < 2057; year++)
+    for (month = 1; month <= 12; month++)
+      for (day = 1; day <= 28; day++) printf ",%d-%02d-%02d", year, month, day
+}')
+"$PROGRAM" backlog --out closed --start 2027-03-02 --daily-limit 1 \
+  --days-off "mon,wed,thu,fri,sat,sun$holidays" > summary
+grep -qx 'Postponed reviews: 200000' summary
+expect_equal "first open day" \
+  "$(grep -c '"2027-03-30",.*,"overdue_and_day_off"' closed/postponements.csv)" 1
+expect_equal "later days" \
+  "$(grep -c '"overdue_and_daily_limit_and_day_off"' closed/postponements.csv)" 199999
+expect_equal "reviews on a holiday" \
+  "$(awk -F, 'NR > 1 && $7 < "2057" && substr($7, 9) + 0 <= 28' closed/progress.csv | wc -l)" 0
+
 # One chain runs through all of those words, and its result has to survive being given back.
 awk 'BEGIN {
   print "word,meaning,to_word,to_meaning"
