@@ -20,7 +20,16 @@ pub data OutOfDays {}
 
 const last_day = Date.of(9999, 12, 31) else panic("that's a date")
 
-pub spec fn days_left(day: Date) -> Int { time.days_between(day, last_day) }
+spec fn days_left(day: Date) -> Int { time.days_between(day, last_day) }
+
+// How many of the days after this one aren't off.
+pub spec fn open_days_left(day: Date, days_off: DaysOff) -> Int {
+  decreases days_left(day)
+  claim if (every other: Date { not days_off.has(other) }) { result == days_left(day) }
+
+  next = day.plus_days(1) else return 0
+  Int(not days_off.has(next)) + open_days_left(next, days_off)
+}
 
 pub fn Calendar.new(limit: DailyLimit, days_off: DaysOff) -> Calendar {
   claim result.limit == limit and result.days_off == days_off
@@ -74,19 +83,43 @@ pub fn Calendar.book(edit self, wanted: Date) -> Date {
   day
 }
 
-// Whether this many days at the calendar's very end have no reviews.
+// Whether this many open days at the calendar's very end have no reviews.
 pub spec fn Calendar.has_spare_days(self, spare: Int) -> Bool {
-  every day: Date { days_left(day) >= spare or @count(day) == 0 }
+  every day: Date { open_days_left(day, @days_off) >= spare or @count(day) == 0 }
 }
 
 // A run of full days that starts before the spare days ends at the first of them, if not sooner.
 pub proof fn full_days_end(calendar: Calendar, spare: Size, from: Date) {
-  require calendar.has_spare_days(spare), 1 <= spare <= days_left(from)
+  require calendar.has_spare_days(spare), 1 <= spare <= open_days_left(from, calendar.days_off)
+  decreases days_left(from)
+  claim any day: Date { from < day and calendar.count(day) < calendar.capacity(day) }
   claim every until: Date {
-    if calendar.is_full(from, until) { days_left(until) >= spare - 1 }
+    if calendar.is_full(from, until) { open_days_left(until, calendar.days_off) >= spare - 1 }
   }
 
-  prove last_day.plus_days(1 - spare) is some(first_spare)
-    and calendar.count(first_spare) == 0
-    and from <= first_spare
+  if from.plus_days(1) is some(next) {
+    if open_days_left(next, calendar.days_off) >= spare {
+      full_days_end(calendar, spare, next)
+    } else {
+      prove calendar.count(next) < calendar.capacity(next)
+    }
+
+    prove every until: Date {
+      if until <= next {
+        open_days_left(until, calendar.days_off) >= open_days_left(next, calendar.days_off)
+      }
+    } by {
+      fewer_days_are_left_later(until, next, calendar.days_off)
+    }
+  }
+}
+
+pub proof fn fewer_days_are_left_later(day: Date, later: Date, days_off: DaysOff) {
+  require day <= later
+  decreases days_left(day)
+  claim open_days_left(later, days_off) <= open_days_left(day, days_off)
+
+  if day < later and day.plus_days(1) is some(next) {
+    fewer_days_are_left_later(next, later, days_off)
+  }
 }

@@ -19,6 +19,8 @@ pub fn list(reviews: [Review], policy: Policy) -> List<Postponement> {
 }
 
 fn reason_for(review: Review, policy: Policy) -> Reason {
+  claim Postponement { review, reason: result }.has_true_reason(policy)
+
   from = max(review.wanted, policy.start)
   closed_days = policy.days_off.count(from, review.due)
   Reason {

@@ -1,7 +1,7 @@
 // Gives each of a student's words a box and a first review in the class app.
 import time { Date }
 import ./boxes { Boxes }
-import ./calendars { Calendar, DailyLimit, days_left }
+import ./calendars { Calendar, DailyLimit, open_days_left }
 import ./days_off { DaysOff }
 import ./decks { Card, Skill }
 import ./standings { Standing }
@@ -23,7 +23,7 @@ pub data Review {
 }
 
 pub fn schedule(cards: [Card], policy: Policy) -> List<Review> {
-  claim if fits_in_calendar(cards, policy.start) { succeeds }
+  claim if fits_in_calendar(cards, policy) { succeeds }
 
   // Each word arrives exactly once.
   claim if succeeds {
@@ -54,8 +54,8 @@ pub fn schedule(cards: [Card], policy: Policy) -> List<Review> {
   queue = queue_words(cards, policy.start)
   var calendar = Calendar(policy.daily_limit, policy.days_off), reviews = List<Review>()
   for at, entry in queue {
-    // Each review uses up at most one of the days that are spare at the calendar's end.
-    invariant if fits_in_calendar(cards, policy.start) { calendar.has_spare_days(cards.size - at) }
+    // Each review uses up at most one of the open days that are spare at the calendar's end.
+    invariant if fits_in_calendar(cards, policy) { calendar.has_spare_days(cards.size - at) }
 
     invariant every day: Date { load(reviews, day) == calendar.count(day) }
     invariant every word: Word {
@@ -76,7 +76,11 @@ pub fn schedule(cards: [Card], policy: Policy) -> List<Review> {
     invariant every review in reviews { review.only_waits_for_weaker(reviews, cards, policy.start) }
 
     wanted = entry.value.wanted_day(policy.start)
-    proof if fits_in_calendar(cards, policy.start) {
+    proof if fits_in_calendar(cards, policy) {
+      if entry.value.earliest_due is some(due) {
+        calendars.fewer_days_are_left_later(wanted, due, policy.days_off)
+      }
+
       calendars.full_days_end(calendar, cards.size - at, max(wanted, policy.start))
     }
 
@@ -112,10 +116,10 @@ fn priority(word: Word, standing: Standing, start: Date) -> (Bool, Int, Date, Wo
   (studied_days is none, studied_days else 0, standing.wanted_day(start), word)
 }
 
-// After the start and every old date, the calendar still has a day for each card.
-pub spec fn fits_in_calendar(cards: [Card], start: Date) -> Bool {
-  days_left(start) >= cards.size and every card in cards {
-    if card.due is some(due) { days_left(due) >= cards.size }
+// After the start and every old date, the calendar still has an open day for each card.
+pub spec fn fits_in_calendar(cards: [Card], policy: Policy) -> Bool {
+  open_days_left(policy.start, policy.days_off) >= cards.size and every card in cards {
+    if card.due is some(due) { open_days_left(due, policy.days_off) >= cards.size }
   }
 }
 

@@ -17,8 +17,8 @@ pub type Student {
 pub fn Student.new(name: Str, cards: [Card], policy: Policy) -> Student {
   claim if succeeds { result.name == name }
 
-  // Cards are only refused for dates near the end of the year 9999.
-  claim if schedules.fits_in_calendar(cards, policy.start) { succeeds }
+  // Cards are only refused for dates near the last open days of the year 9999.
+  claim if schedules.fits_in_calendar(cards, policy) { succeeds }
 
   // No word or hint is left behind.
   claim if succeeds {
