@@ -51,6 +51,14 @@ pub fn schedule(cards: [Card], policy: Policy) -> List<Review> {
     every review in result { review.only_waits_for_weaker(result, cards, policy.start) }
   }
 
+  // The words choose their days in turn, in an order that days off have no part in.
+  claim if succeeds {
+    follows_queue(result, queue_words(cards, policy.start), policy.start)
+      and result.size == queue_words(cards, policy.start).size
+  }
+
+  claim if succeeds { are_booked_in_turn(result, policy) }
+
   queue = queue_words(cards, policy.start)
   var calendar = Calendar(policy.daily_limit, policy.days_off), reviews = List<Review>()
   for at, entry in queue {
@@ -74,6 +82,9 @@ pub fn schedule(cards: [Card], policy: Policy) -> List<Review> {
     }
 
     invariant every review in reviews { review.only_waits_for_weaker(reviews, cards, policy.start) }
+
+    invariant reviews.size == at and follows_queue(reviews, queue, policy.start)
+    invariant are_booked_in_turn(reviews, policy)
 
     wanted = entry.value.wanted_day(policy.start)
     proof if fits_in_calendar(cards, policy) {
@@ -139,6 +150,27 @@ pub spec fn Review.is_on_first_free_day(self, reviews: [Review], policy: Policy)
   }
 }
 
+spec fn follows_queue(reviews: [Review], queue: [MapEntry<Word, Standing>], start: Date) -> Bool {
+  reviews.size <= queue.size and every at, review in reviews {
+    review.word == queue[at].key and review.wanted == queue[at].value.wanted_day(start)
+  }
+}
+
+spec fn has_room(reviews: [Review], day: Date, policy: Policy) -> Bool {
+  not policy.days_off.has(day) and load(reviews, day) < policy.daily_limit
+}
+
+// Each review has the first day that those before it left room on.
+spec fn are_booked_in_turn(reviews: [Review], policy: Policy) -> Bool {
+  every at, review in reviews { review.takes_first_room(reviews[..at], policy) }
+}
+
+spec fn Review.takes_first_room(self, earlier: [Review], policy: Policy) -> Bool {
+  max(@wanted, policy.start) <= @due and has_room(earlier, @due, policy) and every day: Date {
+    if max(@wanted, policy.start) <= day < @due { not has_room(earlier, day, policy) }
+  }
+}
+
 // The days that the review is put off past all went to words that are at least as weak.
 pub spec fn Review.only_waits_for_weaker(
   self,
@@ -188,4 +220,61 @@ pub spec fn Review.is_wanted_when_needed(self, cards: [Card], start: Date) -> Bo
     and any card in cards {
       card.word == @word and (card.due == @wanted or card.earned_days == days_after_start)
     }
+}
+
+// Compared with an academy that's always open, no word changes its box or comes up sooner, even by
+// taking a place that another word has left.
+pub proof fn days_off_only_delay(cards: [Card], policy: Policy) {
+  spec always_open = Policy { ..policy, days_off: DaysOff.empty() }
+  claim if schedule(cards, policy) returns reviews and schedule(cards, always_open) returns usual {
+    every review in reviews {
+      any other in usual {
+        other.word == review.word and other.box == review.box and other.due <= review.due
+      }
+    }
+  }
+
+  if schedule(cards, policy) returns reviews and schedule(cards, always_open) returns usual {
+    open_days_fill_sooner(reviews, usual, policy, always_open, reviews.size)
+    prove every at, review in reviews {
+      usual[at].word == review.word and usual[at].box == review.box and usual[at].due <= review.due
+    }
+  }
+}
+
+// After each turn, every open day is at least as full as it would be with no days off. So a word
+// never finds room that it wouldn't have had.
+proof fn open_days_fill_sooner(
+  reviews: [Review],
+  usual: [Review],
+  policy: Policy,
+  always_open: Policy,
+  turns: Int,
+) {
+  require 0 <= turns <= reviews.size, usual.size == reviews.size
+  require always_open.start == policy.start, always_open.daily_limit == policy.daily_limit
+  require every day: Date { not always_open.days_off.has(day) }
+  require every at, review in reviews { usual[at].wanted == review.wanted }
+  require are_booked_in_turn(reviews, policy), are_booked_in_turn(usual, always_open)
+  decreases turns
+  claim every day: Date {
+    policy.days_off.has(day) or load(usual[..turns], day) <= load(reviews[..turns], day)
+  }
+
+  claim every at in 0..turns { usual[at].due <= reviews[at].due }
+
+  if turns > 0 {
+    spec last = turns - 1
+    open_days_fill_sooner(reviews, usual, policy, always_open, last)
+    prove reviews[last].takes_first_room(reviews[..last], policy)
+    prove usual[last].takes_first_room(usual[..last], always_open)
+    prove usual[last].due <= reviews[last].due
+    prove every day: Date {
+      load(reviews[..turns], day) == load(reviews[..last], day) + Int(reviews[last].due == day)
+    }
+
+    prove every day: Date {
+      load(usual[..turns], day) == load(usual[..last], day) + Int(usual[last].due == day)
+    }
+  }
 }

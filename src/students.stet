@@ -1,5 +1,6 @@
 // Everything that the import works out for one student.
 import time
+import ./days_off { DaysOff }
 import ./decks { Card }
 import ./hints { LostHint }
 import ./postponements { Postponement }
@@ -101,4 +102,19 @@ pub fn Student.new(name: Str, cards: [Card], policy: Policy) -> Student {
     postponements: postponements.list(reviews, policy),
     lost_hints: hints.collect(cards).sorted_by(lost => lost.word),
   }
+}
+
+// Days off never change a word's box, or make its review earlier than it would be without them.
+pub proof fn days_off_only_delay(name: Str, cards: [Card], policy: Policy) {
+  spec always_open = Policy { ..policy, days_off: DaysOff.empty() }
+  claim if Student(name, cards, policy) returns student
+      and Student(name, cards, always_open) returns usual {
+    every review in student.reviews {
+      any other in usual.reviews {
+        other.word == review.word and other.box == review.box and other.due <= review.due
+      }
+    }
+  }
+
+  schedules.days_off_only_delay(cards, policy)
 }
