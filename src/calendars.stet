@@ -101,6 +101,7 @@ pub proof fn full_days_end(calendar: Calendar, spare: Size, from: Date) {
     if open_days_left(next, calendar.days_off) >= spare {
       full_days_end(calendar, spare, next)
     } else {
+      // This is the first spare day, so it's open and empty.
       prove calendar.count(next) < calendar.capacity(next)
     }
 

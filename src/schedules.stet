@@ -83,7 +83,6 @@ pub fn schedule(cards: [Card], policy: Policy) -> List<Review> {
 
     invariant every review in reviews { review.only_waits_for_weaker(reviews, cards, policy.start) }
 
-    invariant reviews.size == at and follows_queue(reviews, queue, policy.start)
     invariant are_booked_in_turn(reviews, policy)
 
     wanted = entry.value.wanted_day(policy.start)
@@ -264,17 +263,6 @@ proof fn open_days_fill_sooner(
   claim every at in 0..turns { usual[at].due <= reviews[at].due }
 
   if turns > 0 {
-    spec last = turns - 1
-    open_days_fill_sooner(reviews, usual, policy, always_open, last)
-    prove reviews[last].takes_first_room(reviews[..last], policy)
-    prove usual[last].takes_first_room(usual[..last], always_open)
-    prove usual[last].due <= reviews[last].due
-    prove every day: Date {
-      load(reviews[..turns], day) == load(reviews[..last], day) + Int(reviews[last].due == day)
-    }
-
-    prove every day: Date {
-      load(usual[..turns], day) == load(usual[..last], day) + Int(usual[last].due == day)
-    }
+    open_days_fill_sooner(reviews, usual, policy, always_open, turns - 1)
   }
 }
