@@ -10,6 +10,32 @@ spreads the first reviews under a daily limit.
 `--start` is the first day of reviews in the class app. If the app's intervals aren't 1, 3, 7, 14
 and 30 days, give them as `--boxes 2,5,10`. The command prints a short summary.
 
+## Keeping reviews off closed days
+Give `--days-off` the weekdays that the academy is closed every week, and the date of each holiday.
+
+    out/classboxes sample --out weekdays --start 2027-03-06 --daily-limit 2 --days-off sat,sun,2027-05-05
+
+The weekdays are `mon`, `tue`, `wed`, `thu`, `fri`, `sat` and `sun`, in any case, and a date is
+YYYY-MM-DD. Put them all in one list, since a second `--days-off` replaces the first, and put quotes
+around it if it has spaces. It applies to every student. It's refused for an empty item, any other
+name, an impossible date, or all seven weekdays.
+
+A review that would fall on a day off moves on to the first open day with room for it, and weak words
+still go first. No box changes, and no review comes sooner. The start may be a day off, and intervals
+still count calendar days. This only covers each word's first review, since repeats are up to the app.
+
+Each move is in `postponements.csv` and the summary, in calendar days. Its reason has each of these
+that applies, in this order, joined by `_and_`.
+
+| Reason | The review |
+|-|-|
+| `overdue` | was due before the start |
+| `daily_limit` | waited through an open day that was full |
+| `day_off` | waited through a day off, on or after the start |
+
+So with `sat,sun` off, a word due on Saturday 2027-03-06 moves to Monday, by 2 days, for `day_off`. If
+that Saturday is the start, a word due on 2027-03-01 moves by 7 days, for `overdue_and_day_off`.
+
 ## Joining the wordings of one word
 The program never guesses that `은행` and `은행(금융)` are one meaning, or that `colour` is `color`. A
 teacher decides that once, in a sheet, between two imports.
@@ -25,7 +51,8 @@ teacher decides that once, in a sheet, between two imports.
        bank,은행(금융),2,2,,은행
        colour,색,1,1,color,
 
-3. Save it as "CSV UTF-8", outside the folder of decks, and import again into a new folder.
+3. Save it as "CSV UTF-8", outside the folder of decks, and import again into a new folder. Keep
+   any `--boxes` and `--days-off`.
 
        out/classboxes sample --out joined --start 2027-03-02 --daily-limit 2 --joins results/joins.csv
 
@@ -99,8 +126,8 @@ read, and 3 if the results can't be saved. If the summary can't be printed, it e
 the results have been saved.
 
 ## What's proved
-The proofs start from the cards and the sheet's rows as they were read, and end at the lists that are
-turned into CSV.
+The proofs start from the cards, the sheet's rows and the days off as they were read, and end at the
+lists that are turned into CSV.
 
 For a sheet that's accepted:
 - Each word ends where following the rows from it stops, so different words become one exactly when
@@ -114,14 +141,16 @@ For each student, where a word's cards are all those that end in it:
 - A word is wanted on its cards' earliest date, or as many days after the start as its weakest card
   earned, whichever is sooner. Its review is never before that day, or before the start.
 - No day has more reviews than the daily limit, and a review is only put off past days that are
-  full, or are before the start.
+  full, are days off, or are before the start.
+- No review is on a day off. Each word has the box that it would have without days off, and its review
+  is no earlier.
 - The full days that a studied word waits through only go to studied words that are at least as weak,
   going by the shortest interval among each word's studied cards.
 - The postponements are exactly the reviews that come after the day they were wanted, each once and
   with its true reason. So a word whose review is later than any of its cards was due is listed.
 - Every hint is on the list of lost hints, once for its word. Each hint and skill on that list comes
   from a card of that word.
-- The cards always get a schedule, unless the start or a card's date leaves fewer days in the
+- The cards always get a schedule, unless the start or a card's date leaves fewer open days in the
   calendar, which ends on 9999-12-31, than there are cards.
 
 For the class:
@@ -137,11 +166,12 @@ For the class:
 The proofs rely on the claims of Stet's own libraries, and don't rule out a crash.
 
 ## What's only tested
-- Reading the options and the decks, that valid ones are accepted, and that damaged or hidden decks
-  are refused.
+- Reading the options, including the list of days off, and the decks, that valid ones are accepted,
+  and that damaged or hidden decks are refused.
 - Reading the sheet, with its blank cells and `'` marks, and that a valid one is accepted.
-- Writing the lists as CSV. A plain model checks all five files and the summary on generated decks
-  and joins, and generated text is followed from a deck into each file.
+- Writing the lists as CSV, and the wording of a reason. A plain model checks all five files and the
+  summary on generated decks, joins and days off, and generated text is followed from a deck into
+  each file.
 - The rows and counts of `joins.csv`, and that giving it back unedited gives the same five files.
 - Which spellings count as the same, and which of them the class deck shows.
 - Which invisible characters are kept as joiners, and which count as a gap. Every one in Unicode is
@@ -151,7 +181,7 @@ The proofs rely on the claims of Stet's own libraries, and don't rule out a cras
 - That the five files appear together or not at all, through simulated kills, power cuts, disk
   failures and simultaneous runs, and that only their owner can read them.
 - Size: 200 students with 6,000 cards each take a few seconds and about 650 MB. A chain of 200,000
-  joins takes a few seconds too.
+  joins takes a few seconds too, and so does a backlog of 200,000 words with 10,000 dates off.
 
 ## What's checked at run time
 - Whether `--out` is inside the folder of old decks, even through a link.
