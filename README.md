@@ -126,42 +126,44 @@ read, and 3 if the results can't be saved. If the summary can't be printed, it e
 the results have been saved.
 
 ## What's proved
-The proofs start from the cards, the sheet's rows and the days off as they were read, and end at the
-lists that are turned into CSV.
+The proofs cover the work between reading the input and writing the CSV files. The reading and the
+writing are only tested. A review here is a word's first review in the app, since repeats are up to
+the app.
 
 For a sheet that's accepted:
-- Each word ends where following the rows from it stops, so different words become one exactly when
-  the rows lead them to the same word. No two rows send one word straight to different targets, and
-  there's no loop.
+- Joins are followed to the end, so different words become one exactly when the rows lead them to the
+  same word. No two rows send one word straight to different targets, and there's no loop.
 - Joining keeps every card, and changes only its word. Without a sheet, no word is joined.
 
-For each student, where a word's cards are all those that end in it:
+For each student, with joined words counted as one:
 - Each word appears exactly once. It's in the highest box whose interval is no longer than its
   weakest card earned, or in the first box if there's none.
-- A word is wanted on its cards' earliest date, or as many days after the start as its weakest card
-  earned, whichever is sooner. Its review is never before that day, or before the start.
+- A word is wanted on its cards' earliest date, or on the start plus its weakest card's interval,
+  whichever is sooner. Its review is never before that day, or before the start.
 - No day has more reviews than the daily limit, and a review is only put off past days that are
-  full, are days off, or are before the start.
+  full, are days off, or are before the start. That wait can be longer than the word's interval.
 - No review is on a day off. Each word has the box that it would have without days off, and its review
   is no earlier.
-- The full days that a studied word waits through only go to studied words that are at least as weak,
-  going by the shortest interval among each word's studied cards.
+- A studied word never waits behind a stronger word, or one that was never studied. Here a word's
+  strength is the shortest interval among its studied cards.
 - The postponements are exactly the reviews that come after the day they were wanted, each once and
-  with its true reason. So a word whose review is later than any of its cards was due is listed.
+  with its true reason. So a word is listed if even one of its cards was due before its review.
 - Every hint is on the list of lost hints, once for its word. Each hint and skill on that list comes
   from a card of that word.
-- The cards always get a schedule, unless the start or a card's date leaves fewer open days in the
-  calendar, which ends on 9999-12-31, than there are cards.
+- The cards always get a schedule, unless the calendar is about to end. It's enough to have an open
+  day for each card after the start and all the cards' dates, up to 9999-12-31.
 
 For the class:
-- The class deck has the word that each card ends in and no other, and no two words share an id.
-- Before joining, two meanings of a spelling are one word exactly when they have the same visible
-  characters, gaps and joiners, such as the one inside an emoji. Extra spaces, other invisible
-  characters, how an accent or a Hangul syllable is stored, and the choice of `~`, `～`, `∼` or `〜`
-  make no difference. No visible character is dropped.
-- The reports are given that deck and every student who was read, scheduled with the command's own
-  options and sheet. Saving those reports is the only step that writes a file, and it only runs once
-  `--out` has been found to be outside the folder of old decks.
+- The class deck has every card's word, after joining, and no other. No two words share an id.
+- The rule for comparing meanings drops no visible character, so different meanings of a spelling stay
+  separate. It ignores extra spaces, invisible characters, how an accent or a Hangul syllable is
+  stored, and the choice of `~`, `～`, `∼` or `〜`. The exception is an invisible joiner, such as the one
+  inside an emoji. Which joiners count isn't proved, and one after a letter such as `ở` can split a word
+  by how its accent is stored (see [REVIEWS.md](REVIEWS.md)).
+- The results are made from that deck and every student who was read, with the options and the sheet
+  that were given.
+- Saving the results is the only step that writes a file, and it only runs once `--out` has been found
+  to be outside the folder of old decks.
 
 The proofs rely on the claims of Stet's own libraries, and don't rule out a crash.
 
@@ -173,6 +175,7 @@ The proofs rely on the claims of Stet's own libraries, and don't rule out a cras
   summary on generated decks, joins and days off, and generated text is followed from a deck into
   each file.
 - The rows and counts of `joins.csv`, and that giving it back unedited gives the same five files.
+- That the meanings in a deck or a sheet reach the rule for comparing them with nothing visible changed.
 - Which spellings count as the same, and which of them the class deck shows.
 - Which invisible characters are kept as joiners, and which count as a gap. Every one in Unicode is
   tried on English and Korean text.
