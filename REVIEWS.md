@@ -57,3 +57,76 @@ hurt a user, and in each the program exits with 0.
   A deck that links to a file outside the folder is refused, with advice that's meant for a programmer.
 - 10,000 students, 16,384 columns, a million blank rows, 200,000 hints or meanings for one spelling,
   200,000 words with weekends off, and a million cards joined into one word. Each took about 2 s or less.
+
+## 2027-01-07, a second look, at 7e4ef89
+Two small bugs, both on rare text. The code hasn't changed since the review above, so its bug and its
+gaps are still open. I found no panic, lost card or lost hint.
+
+Run each input in an empty folder, after the first two of these lines and before the last.
+
+    mkdir decks
+    printf 'word,meaning,skill,interval_days,due,hint\n' > decks/Mina.csv
+    classboxes decks --out results --start 2027-03-02 --daily-limit 2
+
+### Bug: before an invisible selector, an apostrophe's shape or a letter's width splits a word
+Both cards end in U+FE0F, which a deleted emoji can leave behind. The first has `’`, and the second `'`.
+
+    printf 'goin\342\200\231\357\270\217,가는,reading,30,2027-03-20,\n' >> decks/Mina.csv
+    printf 'goin\047\357\270\217,가는,recall,1,2027-03-03,\n' >> decks/Mina.csv
+
+- **The right answer** is one word, in box 1, due on 2027-03-03. NOTES.md says that an apostrophe's shape
+  counts only in the meaning, and the two words differ in nothing else.
+- **The program** exits with 0 and writes two words. `goin’` is in box 5, at 30 days, due on 2027-03-20,
+  though Mina's weakest card for it earned 1 day.
+
+The same happens to full-width `ｃａｔ` and `cat` before U+FE0F, to `ﬁsh` and `fish` with U+200C after the
+`i`, and to `x–ray` and `x-ray` with U+200D after the dash. It's like the bug above, but has no accent.
+
+### Bug: one of the four Hangul fillers isn't a space
+The first card has U+1160, HANGUL JUNGSEONG FILLER, for its space. An app that normalizes text to NFKC
+turns the usual filler, U+3164, into that one.
+
+    printf 'ice\341\205\240cream,아이스크림,reading,30,2027-03-20,\n' >> decks/Mina.csv
+    printf 'ice cream,아이스크림,recall,1,2027-03-03,\n' >> decks/Mina.csv
+
+- **The right answer** is one word, in box 1, due on 2027-03-03, since NOTES.md says that a Hangul filler
+  is a space. That's the answer with U+115F, U+3164 or U+FFA0.
+- **The program** exits with 0, and adds the word `icecream` to the class deck, in Mina's 30-day box. In a
+  meaning it can merge two words instead: `큰 집` with that filler for its space becomes one with `큰집`.
+
+Many fonts give U+1160 no width, so the owner may prefer to make it an exception in NOTES.md.
+
+### For the owner to decide
+These follow the eight above. Neither README.md nor NOTES.md rules them out, and each exits with 0.
+
+9. **A start in the wrong year moves every review, with no sign.** With `--start 2026-03-02`, an 8-day word
+   due on 2027-03-06 is booked for 2026-03-10, so the app gets it already overdue. The summary says
+   `Postponed reviews: 0`, and shows neither the start nor that any review was brought forward.
+10. **Undoing a wrong join leaves part of it.** Join `은행(금융)` to `은행`, and `은행` to `둑` by mistake. The
+    new sheet sends both straight to `둑`. If the teacher clears the mistaken row there and imports again,
+    `은행(금융)` is still merged with `둑`. Its row shows that, but it isn't the row that they got wrong.
+11. **Other damage from a spreadsheet is accepted.** Excel can save text such as `-able` as `#NAME?`. That
+    enters the class deck, and two meanings of one spelling that both became it are merged. A deck whose
+    UTF-8 was read as Latin-1 and saved again adds its garbled meanings as new words. In a deck with Korean
+    under `word`, two words for `bank` that were both saved as `??` become one.
+12. **A teacher can't mend a word's capitals.** The row `english,영어,,,English,` does nothing, and isn't
+    counted as unused, so the class still learns `english`.
+13. **A typed target can lose its opening quote.** A `to_meaning` of `'사과' 1개` reaches the class deck as
+    `사과' 1개`, and `'-ly' 형태` as `-ly' 형태`. `'사과'`, with no digit, keeps both quotes.
+14. **Some look-alikes still split a word,** so that its strong card gets a box of its own: `x−ray` with a
+    minus sign (U+2212), `xㅡray` with the Hangul vowel, and `don′t` with a prime (U+2032).
+
+### What I tried
+- 1,500 random classes with joins against a separate model, for what the review above didn't compare: the
+  deck's spellings, ids and student counts, missing skills, every cell of `joins.csv`, and the summary's
+  counts of words and joins. All agreed, and the 16 sheets with a loop were refused.
+- Options in other orders, with `=`, repeated or empty, and about 50 paths for `--out` and the decks, with
+  `..`, links, long names and names that aren't UTF-8. Odd names for a deck, and a folder, a pipe or a
+  dangling link in its place.
+- UTF-16, CP949, semicolons, NUL bytes, odd numbers and dates, and invisible characters in headings and
+  other cells. Hints with formulas or control characters, and cells with 200,000 accents, joiners or marks.
+- A deck that was replaced or rewritten during 100 runs. Each run read one whole version or refused it.
+- A write that fails during the save, a summary that can't be printed, a umask of 000, and other time zones
+  and locales. The results were whole or absent, and private.
+- 200 students with 6,000 cards each, a hint on every card, no shared meanings, a limit of 1 and one open
+  day a week. That took 8 s and 1.1 GB.
