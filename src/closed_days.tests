@@ -130,3 +130,24 @@ test "a review with no open day left in the calendar is refused" with scenarios 
     }
   })
 }
+
+test "a second list adds to the first" with scenarios {
+  with_decks([("Mina", "ant,개미,recall,8,2027-03-06,\nbee,벌,recall,90,2027-05-05,\n")], () => {
+    expect run_import("2027-03-02", "--days-off sat,sun --days-off 2027-05-05")
+      == Summary { words: 2, reviews: 2, postponed: 2, longest: 2 }.printed()
+    expect postponed_rows() == [
+      "Mina,1,ant,개미,3,2027-03-06,2027-03-08,2,day_off",
+      "Mina,2,bee,벌,5,2027-05-05,2027-05-06,1,day_off",
+    ]
+  })
+}
+
+test "several lists are refused as one would be" with scenarios {
+  (first, second) = each(("nope", "sat"), ("sat", ""), ("mon,tue,wed,thu,fri", "sat,sun"))
+  with_decks([("Mina", "ant,개미,recall,8,2027-03-06,\n")], () => {
+    run = run_import("2027-03-02", "--days-off '{first}' --days-off '{second}'")
+    expect run.exit_code == 2
+    expect run == run_import("2027-03-02", "--days-off '{first},{second}'")
+    expect read_file("results/deck.csv") is none
+  })
+}

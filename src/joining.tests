@@ -217,3 +217,20 @@ test "the given sheet isn't replaced by importing into its folder" with scenario
     expect read_file("results/joins.csv") == sheet_header
   })
 }
+
+test "a second sheet is refused, and nothing is written" with scenarios {
+  files: List<(Str, Text)> = [
+    ("decks/Mina.csv", header + "colour,색,recall,1,2027-03-03,\ngrey,회색,recall,1,2027-03-03,\n"),
+    ("first.csv", sheet_header + "colour,색,,,color,\n"),
+    ("second.csv", sheet_header + "grey,회색,,,gray,\n"),
+  ]
+  with_files(files, () => {
+    second = each("second.csv", "first.csv")
+    expect run_import(sheet: "first.csv --joins {second}") == CommandResult {
+      exit_code: 2,
+      stderr: "classboxes: --joins: give only one sheet, with all the joins in it (see --help)\n",
+    }
+
+    expect read_file("results/deck.csv") is none
+  })
+}
