@@ -2,7 +2,7 @@
 import server/scenarios {
   CommandResult, check_all_or_nothing, check_concurrent, read_file, run_command, write_file,
 }
-import ./samples { header }
+import ./samples { expect_same_files, header }
 
 const minji: [u8] = embed "../sample/민지.csv"
 const junho: [u8] = embed "../sample/준호.csv"
@@ -217,6 +217,44 @@ test "wrong options are refused" with scenarios {
       == refusal(2, "--daily-limit: must be at least 1 (see --help)")
     expect run_command("decks --out out {limits} --boxes 3,1")
       == refusal(2, "--boxes must be days that rise from at least 1, such as 1,3,7 (see --help)")
+  })
+}
+
+// What it means to give an option twice, once with each value.
+table Repeat  | first: Str   | second: Str  | same_as: Str? {
+  out         | "unused"     | "twice"      | "once"
+  start       | "2027-04-01" | "2027-03-01" | "2027-03-01"
+  daily_limit | "9"          | "1"          | "1"
+  boxes       | "2,20"       | "1,5"        | "1,5"
+  joins       | "a.csv"      | "b.csv"      | none
+  days_off    | "tue"        | "wed"        | "tue,wed"
+}
+
+fn Repeat.option(self) -> Text { "--" + @name.replace("_", "-") }
+
+test "every option has a rule for being given twice" with scenarios {
+  with_sample(() => {
+    listed = run_command("--help").stdout.lines().filter_map(line => line.words().first())
+    expect listed.filter(word => word.starts_with("--")).join(" ")
+      == Repeat.all.map(repeat => repeat.option()).join(" ")
+  })
+}
+
+test "lists of days off add up, a second sheet is refused, and otherwise the last value counts"
+    with scenarios {
+  repeat = each(Repeat.all)
+  option = repeat.option()
+  with_sample(() => {
+    for sheet in ["a.csv", "b.csv"] { write_file(sheet, "word,meaning,to_word,to_meaning\n") }
+    twice =
+      run_command("decks --out twice {limits} {option} {repeat.first} {option} {repeat.second}")
+    if repeat.same_as is some(value) {
+      expect twice == run_command("decks --out once {limits} {option} {value}")
+      expect_same_files("twice", "once")
+    } else {
+      expect twice.exit_code == 2 and twice.stderr.contains(option)
+      expect read_file("twice/deck.csv") is none
+    }
   })
 }
 

@@ -330,17 +330,18 @@ test "they match it with any joins, and again when joins.csv is given back" (
   })
 }
 
-test "they match it with any days off, which change no box and bring nothing forward" (
+test "they match it with any lists of days off, which change no box and bring nothing forward" (
   cards: List<Card>,
   drawn: List<Join>,
   limit: Limit,
-  days_off: List<DayOff>,
+  lists: List<List<DayOff>>,
 ) with scenarios {
   joins = without_mistakes(drawn)
+  days_off = lists.flat_map(list => list)
   scenarios.run(main.main, autostart: false, () => {
     write_decks(cards)
     write_file("sheet.csv", sheet_file(joins))
-    options = "--out out --joins sheet.csv {days_off_option(days_off)}"
+    options = "--out out --joins sheet.csv {lists.map(list => days_off_option(list)).join(" ")}"
     if Weekday.all.all(weekday => days_off.has(:weekly(weekday))) {
       expect run_import(limit, options).exit_code == 2
       return
@@ -356,6 +357,7 @@ test "they match it with any days off, which change no box and bring nothing for
       expect cell(expected.progress[at], 6) >= cell(always_open, 6)
     }
 
+    // One list gives the same files as several.
     expect import_decks(limit, "--out again --joins out/joins.csv {days_off_option(days_off)}")
       == summary
     expect_same_files("out", "again")
