@@ -18,7 +18,7 @@ None.
    rule 1 goes by the weakest card of all its wordings.
 10. Giving an import's `joins.csv` back unedited, with the same decks and options, gives the same five
     files.
-11. None of my imported reviews falls on a day off.
+11. None of my imported reviews falls on a day that any `--days-off` gave.
 12. Days off never change a word's box, or make its review earlier than it would be without them.
 
 ## Other rules
@@ -61,8 +61,9 @@ None.
 - A review waits from the day it's wanted, or from the start if that's later. Its reason has
   `daily_limit` if it waits through an open day, and `day_off` if it waits through a day off, even one
   that it only reached because of the limit.
-- Any kind of space around an item of `--days-off` is ignored. If the option is given twice, the last
-  list counts, as with the other options.
+- Any kind of space around an item of `--days-off` is ignored.
+- A second `--joins` is refused even if it names the same sheet. For any option but that and
+  `--days-off`, the last value counts.
 - An overdue word that moves to the start counts as postponed. So does a never-studied word that
   doesn't fit on the first day.
 - A hint that's on several cards of a word, in exactly the same characters, is reported once, with

@@ -16,9 +16,9 @@ Give `--days-off` the weekdays that the academy is closed every week, and the da
     out/classboxes sample --out weekdays --start 2027-03-06 --daily-limit 2 --days-off sat,sun,2027-05-05
 
 The weekdays are `mon`, `tue`, `wed`, `thu`, `fri`, `sat` and `sun`, in any case, and a date is
-YYYY-MM-DD. Put them all in one list, since a second `--days-off` replaces the first, and put quotes
-around it if it has spaces. It applies to every student. It's refused for an empty item, any other
-name, an impossible date, or all seven weekdays.
+YYYY-MM-DD. Put quotes around a list if it has spaces. Several lists add up as if they were one, as in
+`--days-off sat,sun --days-off 2027-05-05`, and they apply to every student. They're refused for an
+empty item, any other name, an impossible date, or all seven weekdays between them.
 
 A review that would fall on a day off moves on to the first open day with room for it, and weak words
 still go first. No box changes, and no review comes sooner. The start may be a day off, and intervals
@@ -73,7 +73,7 @@ mark too, type both, as the sheet does in `''90s`.
 The sheet needs the columns `word`, `meaning`, `to_word` and `to_meaning`, in any order, and others
 are ignored. It's never changed. It's refused for bad CSV, a missing column, a blank word or meaning,
 a cell of several lines, a meaning that was saved as question marks, two rows that send one word to
-different targets, or a loop.
+different targets, or a loop. An import takes one sheet, so a second `--joins` is refused.
 
 ## What it reads
 A folder like [sample/](sample), with a UTF-8 file named `STUDENT.csv` for each student, and a row
@@ -142,8 +142,8 @@ For each student, with joined words counted as one:
   whichever is sooner. Its review is never before that day, or before the start.
 - No day has more reviews than the daily limit, and a review is only put off past days that are
   full, are days off, or are before the start. That wait can be longer than the word's interval.
-- No review is on a day off. Each word has the box that it would have without days off, and its review
-  is no earlier.
+- No review is on a day off, whichever list gave it. Each word has the box that it would have without
+  days off, and its review is no earlier.
 - A studied word never waits behind a stronger word, or one that was never studied. Here a word's
   strength is the shortest interval among its studied cards.
 - The postponements are exactly the reviews that come after the day they were wanted, each once and
@@ -168,8 +168,8 @@ For the class:
 The proofs rely on the claims of Stet's own libraries, and don't rule out a crash.
 
 ## What's only tested
-- Reading the options, including the list of days off, and the decks, that valid ones are accepted,
-  and that damaged or hidden decks are refused.
+- Reading the options, including each list of days off and any option that's given twice.
+- Reading the decks, that valid ones are accepted, and that damaged or hidden ones are refused.
 - Reading the sheet, with its blank cells and `'` marks, and that a valid one is accepted.
 - Writing the lists as CSV, and the wording of a reason. A plain model checks all five files and the
   summary on generated decks, joins and days off, and generated text is followed from a deck into

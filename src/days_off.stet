@@ -48,9 +48,17 @@ pub fn DaysOff.parse(text: Str) -> DaysOff? {
     }
   }
 
-  if Set.of(weekdays).size == weekday_names.size { return none }
-  DaysOff(weekdays, dates)
+  days_off = DaysOff(weekdays, dates)
+  if days_off.leaves_a_weekday_open() { days_off } else { none }
 }
+
+pub fn DaysOff.union(lists: [DaysOff]) -> DaysOff {
+  claim every day: Date { result.has(day) == lists.any(list => list.has(day)) }
+
+  DaysOff(lists.flat_map(list => list.weekdays), lists.flat_map(list => list.dates))
+}
+
+pub fn DaysOff.leaves_a_weekday_open(self) -> Bool { @weekdays.size < weekday_names.size }
 
 fn DaysOff.new(weekdays: [Int], dates: [Date]) -> DaysOff {
   require every weekday in weekdays { 1 <= weekday <= 7 }

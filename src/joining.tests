@@ -225,12 +225,20 @@ test "a second sheet is refused, and nothing is written" with scenarios {
     ("second.csv", sheet_header + "grey,회색,,,gray,\n"),
   ]
   with_files(files, () => {
-    second = each("second.csv", "first.csv")
-    expect run_import(sheet: "first.csv --joins {second}") == CommandResult {
+    second = each("--joins second.csv", "--joins=second.csv", "--joins first.csv")
+    expect run_import(sheet: "first.csv {second}") == CommandResult {
       exit_code: 2,
       stderr: "classboxes: --joins: give only one sheet, with all the joins in it (see --help)\n",
     }
 
     expect read_file("results/deck.csv") is none
+  })
+}
+
+test "a sheet or a folder whose name is --joins isn't a second sheet" with scenarios {
+  with_files([("--joins/Mina.csv", header + banks), ("--joins=x", sheet_header)], () => {
+    expect run_command(
+      "--out out --start 2027-03-02 --daily-limit 1 --joins=--joins=x -- --joins"
+    ).exit_code == 0
   })
 }

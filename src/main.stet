@@ -22,9 +22,11 @@ data Options {
   daily_limit: DailyLimit,  // the most imported reviews that a student gets on one day
   // each box's interval in days
   boxes: Boxes = Boxes.parse("1,3,7,14,30") else panic("those are boxes"),
-  joins: cli.File?,    // an earlier import's joins.csv, with to_word or to_meaning filled in
-  days_off: DaysOff?,  // weekdays and dates with no reviews, such as sat,sun,2027-05-05
+  joins: cli.File?,         // an earlier import's joins.csv, with to_word or to_meaning filled in
+  days_off: List<DaysOff>,  // weekdays and dates with no reviews, such as sat,sun,2027-05-05
 }
+  where DaysOff.union(days_off).leaves_a_weekday_open(),
+    "--days-off must be weekdays or dates, such as sat,sun,2027-05-05, and leave a weekday open"
 
 Options is cli.Cli {
   decks as "DECKS",
@@ -50,6 +52,12 @@ claim never uses folders.save_new except [run]
 
 fn main() -> u8 {
   options = cli.read<Options>("classboxes") catch e { return cli.report(e) }
+  if count_sheets() > 1 {
+    return cli.report(
+      cli.invalid("classboxes", "--joins: give only one sheet, with all the joins in it")
+    )
+  }
+
   summary = run(options) catch failure {
     return match failure {
       :invalid_input(problems) => report(1, problems)
@@ -60,6 +68,14 @@ fn main() -> u8 {
 
   Console.print(summary)
   0
+}
+
+// cli keeps only an option's last value, unless it's a List, which --help says can be repeated. It
+// never takes an argument that begins with -- for a value, so each of these is the option itself.
+fn count_sheets() -> Int {
+  args = Env.args()
+  options_end = args.find_where(arg => arg == "--") else args.size
+  args[..options_end].count(arg => arg == "--joins" or arg.starts_with("--joins="))
 }
 
 fn run(options: Options) -> Text {
@@ -85,6 +101,15 @@ fn run(options: Options) -> Text {
       }
   }
 
+  // No review is on a day that any of the lists gave as a day off.
+  claim before reports.files(_, imported, _) {
+    every student in imported {
+      every review in student.reviews {
+        every list in options.days_off { not list.has(review.due) }
+      }
+    }
+  }
+
   // Nothing is saved among the old decks.
   claim before folders.save_new(out, _) { io.is_within(out, options.decks.path()) returned false }
 
@@ -92,7 +117,7 @@ fn run(options: Options) -> Text {
     boxes: options.boxes,
     start: options.start,
     daily_limit: options.daily_limit,
-    days_off: options.days_off else DaysOff.empty(),
+    days_off: DaysOff.union(options.days_off),
   }
 
   (old_decks, joins) = read_inputs(options)
@@ -128,7 +153,7 @@ spec fn are_imported(
     boxes: options.boxes,
     start: options.start,
     daily_limit: options.daily_limit,
-    days_off: options.days_off else DaysOff.empty(),
+    days_off: DaysOff.union(options.days_off),
   }
 
   imported.size == old_decks.size and every at, old_deck in old_decks {
