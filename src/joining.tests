@@ -1,7 +1,7 @@
 // Gives the real main a sheet of joins, on a simulated machine.
 import server/scenarios { CommandResult, read_file, run_command, write_file }
 import ./main
-import ./samples { expect_same_files, header }
+import ./samples { expect_same_files, header, lost_to_formula }
 
 const sheet_header = "word,meaning,students,meanings,to_word,to_meaning\n"
 
@@ -189,6 +189,7 @@ test "a sheet with a mistake is refused, and nothing is written" with scenarios 
       "bank,둑,,,,??\nbank,은행,,,,??\n",
       "line 2: to_meaning has ?? and no Hangul; save the original again as \"CSV UTF-8\"",
     ),
+    ("able,~할 수 있는,,,#NAME?,\n", "line 2: to_word {lost_to_formula}"),
   )
 
   with_files([("decks/Mina.csv", header + banks), ("joins.csv", sheet_header + rows)], () => {

@@ -2,7 +2,7 @@
 import server/scenarios {
   CommandResult, check_all_or_nothing, check_concurrent, read_file, run_command, write_file,
 }
-import ./samples { expect_same_files, header }
+import ./samples { expect_same_files, header, lost_characters, lost_to_formula }
 
 const minji: [u8] = embed "../sample/민지.csv"
 const junho: [u8] = embed "../sample/준호.csv"
@@ -98,6 +98,28 @@ test "a deck whose Hangul was saved as question marks is refused" with scenarios
     ],
     "Mina.csv: line 2: meaning has ?? and no Hangul; save the original again as \"CSV UTF-8\"",
   )
+}
+
+test "a deck whose meanings were lost is refused, and they don't become one word" with scenarios {
+  (lost, problem) = each(("\u{fffd}\u{fffd}", lost_characters), ("#NAME?", lost_to_formula))
+  rows = "bank,{lost},reading,30,2027-03-20,\nbank,{lost},recall,1,2027-03-03,\n"
+  expect_refused([("Mina.csv", header + rows)], "Mina.csv: line 2: meaning {problem}")
+}
+
+test "lost text in a hint or another column doesn't stop an import" with scenarios {
+  rows = """
+    #NAME?,ant,개미,recall,1,2027-03-03,#NAME?
+    \u{fffd},bee,벌,recall,1,2027-04-20,\u{fffd}\u{fffd}
+
+    """
+
+  scenarios.run(main, autostart: false, () => {
+    write_file("decks/Mina.csv", "note," + header + rows)
+    run = run_command("decks --out out --start 2027-03-02 --daily-limit 1")
+    expect run.exit_code == 0 and run.stdout.ends_with("Lost hints: 2\nIgnored columns: note\n")
+    expect lines_of("out/lost_hints.csv")[1..].map(line => line.replace("\"", ""))
+      == ["Mina,1,ant,개미,recall,#NAME?", "Mina,2,bee,벌,recall,\u{fffd}\u{fffd}"]
+  })
 }
 
 test "a deck where two stray quotes swallow cards is refused" with scenarios {

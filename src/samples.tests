@@ -8,6 +8,12 @@ import ./joins { Joins }
 
 pub const header = "word,meaning,skill,interval_days,due,hint\n"
 
+// What's said of a cell whose text was lost, after its column's name.
+pub const lost_characters =
+  "has \u{fffd} where text was lost; type it again, and save the file as \"CSV UTF-8\""
+pub const lost_to_formula =
+  "is a spreadsheet's #NAME? error; format the cell as text, and type it again"
+
 pub fn date(text: Str) -> Date { Date.parse(text) else panic("that's a date") }
 
 pub fn closed_on(list: Str) -> DaysOff { DaysOff.parse(list) else panic("those are days off") }
