@@ -74,6 +74,9 @@ None.
 - Headings and skills may be in any case, and blank rows are skipped. Other columns are ignored, and
   the summary names those that hold something. A column that's needed can't appear twice.
 - The check for `??` takes all four tildes as `~`, in a deck or a sheet, so `～??` is refused.
+- The check for `#NAME?` sets aside every invisible character, even a joiner or selector that counts
+  when words are matched. Case and width count, so `#name?` is valid. A sheet is checked for lost text
+  even in a row that joins nothing.
 - The check for swallowed cards covers the headings too, and gives the line where the row begins. Its
   lines end in LF or CR LF, and its whole numbers may have a sign and be of any size.
 - An import is refused if its reviews would run past 9999-12-31.

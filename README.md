@@ -72,8 +72,9 @@ mark too, type both, as the sheet does in `''90s`.
 
 The sheet needs the columns `word`, `meaning`, `to_word` and `to_meaning`, in any order, and others
 are ignored. It's never changed. It's refused for bad CSV, a missing column, a blank word or meaning,
-a cell of several lines, a meaning that was saved as question marks, two rows that send one word to
-different targets, or a loop. An import takes one sheet, so a second `--joins` is refused.
+a cell of several lines, a meaning that was saved as question marks, lost text in any of those four
+columns (see [Damaged decks](#damaged-decks)), two rows that send one word to different targets, or a
+loop. An import takes one sheet, so a second `--joins` is refused.
 
 ## What it reads
 A folder like [sample/](sample), with a UTF-8 file named `STUDENT.csv` for each student, and a row
@@ -93,6 +94,10 @@ These are refused like any other mistake in a deck: the file is named, and nothi
   ASCII characters, once extra spaces and invisible characters are set aside, as in `v. ???`. All
   four tildes count as `~`. The meanings `?` and `뭐라고??` are valid, and spellings and hints aren't
   checked. So the damage is missed in a deck where no meaning had two syllables in a row.
+- **Text that was lost.** A spelling or a meaning is refused if it holds `�` (U+FFFD), or if it's
+  exactly `#NAME?` once extra spaces and invisible characters are set aside. A spreadsheet can save
+  text such as `-able` or `-하다` that way, unless the cell is formatted as text. Hints and other
+  columns aren't checked for this.
 - **Cards swallowed by two stray quotes.** A cell of several lines, in any column, is refused if one
   of its lines, split at commas, has a skill's name as one piece and a whole number as another. Case
   and spaces around a piece are ignored. So a real hint of several lines with `listening, 12` on one
@@ -102,6 +107,9 @@ These are refused like any other mistake in a deck: the file is named, and nothi
   iCloud's stand-ins do, in any case. Rename it, download it, or move it out of the folder. Names
   that begin with `._`, and all other hidden files, are skipped in silence, so `._Jun.csv` or
   `.Jun.xlsx` still leaves a student out.
+
+Other garbled text goes unnoticed, in a deck or a sheet, such as `ë§›` from the wrong encoding, or a
+spreadsheet's `#REF!`. It enters the class deck, and two meanings that were garbled alike become one.
 
 A deck that was cut short inside an unquoted hint is accepted, since it looks complete. The rest of
 that hint and any later cards are then missing.
@@ -170,7 +178,8 @@ The proofs rely on the claims of Stet's own libraries, and don't rule out a cras
 ## What's only tested
 - Reading the options, including each list of days off and any option that's given twice.
 - Reading the decks, that valid ones are accepted, and that damaged or hidden ones are refused.
-- Reading the sheet, with its blank cells and `'` marks, and that a valid one is accepted.
+- Reading the sheet, with its blank cells and `'` marks, that a valid one is accepted, and that a
+  damaged one is refused.
 - Writing the lists as CSV, and the wording of a reason. A plain model checks all five files and the
   summary on generated decks, joins and days off, and generated text is followed from a deck into
   each file.

@@ -53,7 +53,7 @@ fn is_whole_number(text: Str) -> Bool {
 
 fn parse_card(row: Row) -> Card {
   spelling = words.tidy(words.settle(row.cell("word")))
-  word = parse_word(row, spelling, words.settle(row.cell("meaning")), "meaning")
+  word = parse_word(row, spelling, words.settle(row.cell("meaning")))
   skill = parse_skill(row.cell("skill"))
     else fail row.invalid("skill must be listening, reading or recall")
   earned_days = parse_days(row.cell("interval_days"))
@@ -77,18 +77,32 @@ fn parse_card(row: Row) -> Card {
   }
 }
 
-// Refuses a word that's blank or damaged. The spelling has to be tidy already.
-pub fn parse_word(row: Row, spelling: Str, meaning: Str, meaning_column: Str) -> Word {
+// Refuses a word that's blank or damaged. The spelling has to be tidy already. The prefix is what
+// comes before "word" and "meaning" in the names of their columns.
+pub fn parse_word(row: Row, spelling: Str, meaning: Str, prefix: Str = "") -> Word {
   word = Word(spelling, meaning)
-  if spelling.is_empty() { fail row.invalid("word can't be blank") }
-  if word.meaning.is_empty() { fail row.invalid("{meaning_column} can't be blank") }
+  if text_problem(spelling) is some(problem) { fail row.invalid("{prefix}word {problem}") }
+  if text_problem(word.meaning) is some(problem) { fail row.invalid("{prefix}meaning {problem}") }
   if word.meaning.contains("??") and word.meaning.is_ascii() {
     fail row.invalid(
-      "{meaning_column} has ?? and no Hangul; save the original again as \"CSV UTF-8\""
+      "{prefix}meaning has ?? and no Hangul; save the original again as \"CSV UTF-8\""
     )
   }
 
   word
+}
+
+// A spreadsheet takes text such as -able for a formula, and saves its error in place of the text.
+fn text_problem(tidy_text: Str) -> Text? {
+  if tidy_text.is_empty() {
+    "can't be blank"
+  } else if tidy_text.contains("\u{fffd}") {
+    "has \u{fffd} where text was lost; type it again, and save the file as \"CSV UTF-8\""
+  } else if tidy_text.starts_with("#") and words.without_joiners(tidy_text) == "#NAME?" {
+    "is a spreadsheet's #NAME? error; format the cell as text, and type it again"
+  } else {
+    none
+  }
 }
 
 fn parse_skill(text: Str) -> Skill? { Skill.from_name(text.lower_ascii()) }

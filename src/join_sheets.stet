@@ -32,9 +32,9 @@ fn parse_join(row: Row) -> Join {
   target_meaning = text_in(row, "to_meaning") else meaning
   Join {
     line: row.line,
-    word: decks.parse_word(row, spelling, meaning, "meaning"),
+    word: decks.parse_word(row, spelling, meaning),
     spelling,
-    target: decks.parse_word(row, target_spelling, target_meaning, "to_meaning"),
+    target: decks.parse_word(row, target_spelling, target_meaning, prefix: "to_"),
     target_spelling,
   }
 }

@@ -11,6 +11,7 @@ pub const header = "word,meaning,skill,interval_days,due,hint\n"
 // What's said of a cell whose text was lost, after its column's name.
 pub const lost_characters =
   "has \u{fffd} where text was lost; type it again, and save the file as \"CSV UTF-8\""
+
 pub const lost_to_formula =
   "is a spreadsheet's #NAME? error; format the cell as text, and type it again"
 

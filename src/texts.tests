@@ -53,6 +53,7 @@ test "awkward text arrives exactly as it was typed" with scenarios {
     "=1+1",
     "'=1+1",
     "007",
+    "'#NAME?",
     "길다".repeat(5000),
   )
 
@@ -83,6 +84,10 @@ fn looks_like_rows(cell: Str) -> Bool {
   })
 }
 
+fn is_lost(text: Str) -> Bool {
+  text.contains("\u{fffd}") or text.replace("\u{fe0f}", "") == "#NAME?"
+}
+
 fn fully_tidy(text: Str) -> Text {
   if tidy(text) == text { text } else { fully_tidy(tidy(text)) }
 }
@@ -95,6 +100,8 @@ test "any text arrives tidied, unless it's blank or damaged" (typed: Cells) with
   }
 
   is_damaged = written.meaning.is_ascii() and written.meaning.contains("??")
+    or is_lost(written.spelling)
+    or is_lost(written.meaning)
     or looks_like_rows(typed.spelling)
     or looks_like_rows(typed.meaning)
     or looks_like_rows(typed.hint)

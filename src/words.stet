@@ -71,6 +71,16 @@ pub fn settle(take text: Text) -> Text {
   text
 }
 
+// Leaves out the invisible characters that tidying keeps, such as a selector after #.
+pub fn without_joiners(tidy_text: Str) -> Text {
+  var visible = ""
+  for c in tidy_text.chars {
+    if not is_invisible(c) { visible.push_char(c) }
+  }
+
+  visible
+}
+
 fn remove_unseen(text: Str) -> Text {
   claim utf8_chars(result) == as_seen(text.chars.remaining())
 
