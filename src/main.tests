@@ -220,6 +220,22 @@ test "look-alike tildes and apostrophes, or a pasted U+FFFC, don't split a word"
   })
 }
 
+test "was_due is the date in the old deck, or blank, and wanted is the day that was put off"
+    with scenarios {
+  rows = "ant,개미,recall,1,2027-03-03,\nbee,벌,recall,1,2027-04-20,\n"
+  scenarios.run(main, autostart: false, () => {
+    write_file("decks/Mina.csv", header + rows)
+    write_file("decks/Jun.csv", header + "ant,개미,recall,0,,\nbee,벌,recall,0,,\n")
+    expect run_command("decks --out out --start 2027-03-02 --daily-limit 1").stdout
+      .contains("Postponed reviews: 2\nLongest postponement in days: 1\n")
+    expect lines_of("out/postponements.csv") == [
+      "student,word_id,word,meaning,box,was_due,wanted,new_due,days,reason",
+      "Jun,2,bee,벌,1,,2027-03-02,2027-03-03,1,daily_limit",
+      "Mina,2,bee,벌,1,2027-04-20,2027-03-03,2027-03-04,1,daily_limit",
+    ]
+  })
+}
+
 test "reviews that don't fit in the calendar are refused" with scenarios {
   with_sample(() => {
     expect run_command("decks --out out --start 9999-12-31 --daily-limit 2")
