@@ -224,16 +224,16 @@ fn Results.add_rows(edit self, subject: Str, cards: [Card], due: Int, days_off: 
   missing = Skill.all.filter(skill => not cards.any(card => card.skill == skill))
   @progress.push("{subject},{box(cards)},{intervals[box(cards) - 1]},{date(due)},{names(missing)}")
 
-  was_due = wanted(cards)
+  wanted_day = wanted(cards)
   var waited = List<Int>(), reasons = List<Text>()
-  for day in max(was_due, start)..due { waited.push(day) }
-  if was_due < start { reasons.push("overdue") }
+  for day in max(wanted_day, start)..due { waited.push(day) }
+  if wanted_day < start { reasons.push("overdue") }
   if waited.any(day => not is_off(days_off, day)) { reasons.push("daily_limit") }
   if waited.any(day => is_off(days_off, day)) { reasons.push("day_off") }
-  if due > was_due {
-    @postponements.push(
-      "{subject},{box(cards)},{date(was_due)},{date(due)},{due - was_due},{reasons.join("_and_")}"
-    )
+  if due > wanted_day {
+    was_due = cards.filter_map(card => card.study).map(study => date(study.due)).min() else ""
+    dates = "{was_due},{date(wanted_day)},{date(due)}"
+    @postponements.push("{subject},{box(cards)},{dates},{due - wanted_day},{reasons.join("_and_")}")
   }
 
   for hint in Set.of(cards.filter_map(card => card.hint)) {
@@ -248,7 +248,7 @@ fn names(skills: [Skill]) -> Text { skills.map(skill => skill.name).join(" ") }
 fn expected_summary(results: Results) -> List<Text> {
   spellings = results.deck.map(row => cell(row, 1).lower_ascii())
   shared = Set.of(spellings).count(spelling => spellings.count(other => other == spelling) > 1)
-  delays = results.postponements.filter_map(row => cell(row, 7).to_int())
+  delays = results.postponements.filter_map(row => cell(row, 8).to_int())
   [
     "Students: 2",
     "Words in the class deck: {results.deck.size}",
