@@ -20,6 +20,7 @@ None.
     files.
 11. None of my imported reviews falls on a day that any `--days-off` gave.
 12. Days off never change a word's box, or make its review earlier than it would be without them.
+13. Any `was_due` in the postponements is a date on one of my cards for that word.
 
 ## Other rules
 - The old decks and the results are CSV files, in the formats that README.md gives.

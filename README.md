@@ -121,9 +121,21 @@ It creates the `--out` folder, which mustn't exist yet, with five files.
 |-|-|-|
 | `deck.csv` | the app | meaning of a spelling, with its id |
 | `progress.csv` | the app | student's word, with its box and first review |
-| `postponements.csv` | a teacher | review that was put off, with both dates and the reason |
+| `postponements.csv` | a teacher | review that was put off, with its dates and the reason |
 | `lost_hints.csv` | a teacher | personal hint, since the app has no place for them |
 | `joins.csv` | a teacher | wording of a word, to be joined to another if need be |
+
+A postponement has three dates.
+
+| Column | The date |
+|-|-|
+| `was_due` | The earliest on the student's cards for the word, joined cards included. It's blank if none has a date. |
+| `wanted` | When the review would have been if nothing had put it off. That's `was_due`, or the start plus the weakest card's interval if that's sooner or there's no `was_due`. |
+| `new_due` | When the review is, as in `progress.csv`. `days` counts from `wanted` to here. |
+
+So with a start of 2027-03-02, a card that earned 1 day but was due on 2027-04-20 is wanted on
+2027-03-03. If that day is full, it moves to 2027-03-04, and is listed with `days` 1, though that's
+sooner than it was due.
 
 The teacher's files are made for Excel, with a `'` before any text that it might run or alter, which
 includes most text with a digit. The app's files hold what students typed with no such mark, so
@@ -156,6 +168,8 @@ For each student, with joined words counted as one:
   strength is the shortest interval among its studied cards.
 - The postponements are exactly the reviews that come after the day they were wanted, each once and
   with its true reason. So a word is listed if even one of its cards was due before its review.
+- A postponement's `was_due` is the earliest date on the student's cards for that word, and is blank
+  only if none has a date.
 - Every hint is on the list of lost hints, once for its word. Each hint and skill on that list comes
   from a card of that word.
 - The cards always get a schedule, unless the calendar is about to end. It's enough to have an open

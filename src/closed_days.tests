@@ -59,8 +59,8 @@ test "a weekend's reviews move to Monday, but only with the option" with scenari
     expect run_import("2027-03-02", "--days-off sat,sun")
       == Summary { words: 4, reviews: 4, postponed: 2, longest: 2 }.printed()
     expect postponed_rows() == [
-      "Mina,2,bee,벌,3,2027-03-06,2027-03-08,2,day_off",
-      "Mina,3,cat,고양이,3,2027-03-07,2027-03-08,1,day_off",
+      "Mina,2,bee,벌,3,2027-03-06,2027-03-06,2027-03-08,2,day_off",
+      "Mina,3,cat,고양이,3,2027-03-07,2027-03-07,2027-03-08,1,day_off",
     ]
     expect run_import("2027-03-02", "", out: "again")
       == Summary { words: 4, reviews: 4, postponed: 0, longest: 0 }.printed()
@@ -73,8 +73,8 @@ test "holidays lengthen a weekend for every student" with scenarios {
     expect run_import("2027-02-01", "--days-off 'SUN, 2027-02-09,Sat ,2027-02-08,sun,2026-12-25'")
       == Summary { students: 2, words: 2, reviews: 3, postponed: 2, longest: 4 }.printed()
     expect postponed_rows() == [
-      "Jun,1,ant,개미,4,2027-02-09,2027-02-10,1,day_off",
-      "Mina,1,ant,개미,4,2027-02-06,2027-02-10,4,day_off",
+      "Jun,1,ant,개미,4,2027-02-09,2027-02-09,2027-02-10,1,day_off",
+      "Mina,1,ant,개미,4,2027-02-06,2027-02-06,2027-02-10,4,day_off",
     ]
   })
 }
@@ -85,8 +85,8 @@ test "the start may be a day off" with scenarios {
     expect run_import("2027-03-06", "--days-off sat,sun")
       == Summary { words: 3, reviews: 3, postponed: 2, longest: 7 }.printed()
     expect postponed_rows() == [
-      "Mina,1,ant,개미,3,2027-03-01,2027-03-08,7,overdue_and_day_off",
-      "Mina,2,bee,벌,1,2027-03-06,2027-03-08,2,day_off",
+      "Mina,1,ant,개미,3,2027-03-01,2027-03-01,2027-03-08,7,overdue_and_day_off",
+      "Mina,2,bee,벌,1,,2027-03-06,2027-03-08,2,day_off",
     ]
   })
 }
@@ -105,7 +105,7 @@ test "a joined word waits for the only open weekday" with scenarios {
       == Summary { words: 2, reviews: 2, postponed: 1, longest: 6, hints: 1 }.printed(
         "Joined words: 1\nUnused joins: 0\n"
       )
-    expect postponed_rows() == ["Mina,1,bank,은행,3,2027-03-07,2027-03-13,6,day_off"]
+    expect postponed_rows() == ["Mina,1,bank,은행,3,2027-03-07,2027-03-07,2027-03-13,6,day_off"]
   })
 }
 
@@ -136,8 +136,8 @@ test "a second list adds to the first" with scenarios {
     expect run_import("2027-03-02", "--days-off sat,sun --days-off 2027-05-05")
       == Summary { words: 2, reviews: 2, postponed: 2, longest: 2 }.printed()
     expect postponed_rows() == [
-      "Mina,1,ant,개미,3,2027-03-06,2027-03-08,2,day_off",
-      "Mina,2,bee,벌,5,2027-05-05,2027-05-06,1,day_off",
+      "Mina,1,ant,개미,3,2027-03-06,2027-03-06,2027-03-08,2,day_off",
+      "Mina,2,bee,벌,5,2027-05-05,2027-05-05,2027-05-06,1,day_off",
     ]
   })
 }

@@ -56,13 +56,14 @@ fn progress_csv(deck: ClassDeck, students: [Student], boxes: Boxes) -> Text {
 
 fn postponements_csv(deck: ClassDeck, students: [Student]) -> Text {
   var sheet = csv.Writer.for_people(',', subject_formats)
-  sheet.write_row(subject_columns + ["box", "was_due", "new_due", "days", "reason"])
+  sheet.write_row(subject_columns + ["box", "was_due", "wanted", "new_due", "days", "reason"])
   for student in students {
     for listed in student.postponements {
       review = listed.review
       sheet.write_row(
         subject(deck, student, review.word) + [
           "{review.box + 1}",
+          review.was_due.map(day => "{day}") else "",
           "{review.wanted}",
           "{review.due}",
           "{time.days_between(review.wanted, review.due)}",

@@ -37,9 +37,9 @@ test "the app's files hold each cell exactly" {
 
 test "the teacher's files have nothing that a spreadsheet would run" {
   expect sheet_for("postponements.csv", old_rows) == [
-    "student|word_id|word|meaning|box|was_due|new_due|days|reason",
-    "민지|1|'-less|없는, 부족한|2|2027-03-02|2027-03-03|1|daily_limit",
-    "민지|2|pear|배|1|2027-02-28|2027-03-02|2|overdue",
+    "student|word_id|word|meaning|box|was_due|wanted|new_due|days|reason",
+    "민지|1|'-less|없는, 부족한|2|2027-03-02|2027-03-02|2027-03-03|1|daily_limit",
+    "민지|2|pear|배|1|2027-02-28|2027-02-28|2027-03-02|2|overdue",
   ]
   expect sheet_for("lost_hints.csv", old_rows) == [
     "student|word_id|word|meaning|skills|hint",
@@ -55,7 +55,7 @@ test "the teacher's files have nothing that a spreadsheet would run" {
 test "text that a spreadsheet would turn into a date is marked" {
   rows: List<Str> = ["May 5,5월 5일,recall,1,2027-03-01,MAY5"]
   expect sheet_for("postponements.csv", rows)[1]
-    == "민지|1|'May 5|'5월 5일|1|2027-03-01|2027-03-02|1|overdue"
+    == "민지|1|'May 5|'5월 5일|1|2027-03-01|2027-03-01|2027-03-02|1|overdue"
   expect sheet_for("lost_hints.csv", rows)[1] == "민지|1|'May 5|'5월 5일|recall|'MAY5"
   expect sheet_for("joins.csv", rows)[1] == "'May 5|'5월 5일|1|1||"
 }

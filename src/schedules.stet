@@ -16,8 +16,9 @@ pub data Policy {
 
 pub data Review {
   word: Word,
-  box: Size,     // This counts from 0.
-  wanted: Date,  // The day that it would have had if nothing put it off.
+  box: Size,       // This counts from 0.
+  was_due: Date?,  // The earliest date on its cards, if any has one.
+  wanted: Date,    // The day that it would have had if nothing put it off.
   due: Date,
   missing_skills: List<Skill>,
 }
@@ -48,6 +49,10 @@ pub fn schedule(cards: [Card], policy: Policy) -> List<Review> {
   }
 
   claim if succeeds {
+    every review in result { review.has_true_old_date(cards) }
+  }
+
+  claim if succeeds {
     every review in result { review.only_waits_for_weaker(result, cards, policy.start) }
   }
 
@@ -72,6 +77,7 @@ pub fn schedule(cards: [Card], policy: Policy) -> List<Review> {
 
     invariant every review in reviews { review.has_earned_box(cards, policy.boxes) }
     invariant every review in reviews { review.is_wanted_when_needed(cards, policy.start) }
+    invariant every review in reviews { review.has_true_old_date(cards) }
     invariant every review in reviews {
       max(review.wanted, policy.start) <= review.due
         and calendar.is_full(max(review.wanted, policy.start), review.due)
@@ -97,6 +103,7 @@ pub fn schedule(cards: [Card], policy: Policy) -> List<Review> {
     reviews.push(Review {
       word: entry.key,
       box: policy.boxes.earned_box(entry.value.weakest_days),
+      was_due: entry.value.earliest_due,
       wanted,
       due: calendar.book(max(wanted, policy.start)),
       missing_skills: entry.value.missing_skills,
@@ -219,6 +226,16 @@ pub spec fn Review.is_wanted_when_needed(self, cards: [Card], start: Date) -> Bo
     and any card in cards {
       card.word == @word and (card.due == @wanted or card.earned_days == days_after_start)
     }
+}
+
+// The old date is that of one of the word's cards, and none of them has an earlier one. It's only
+// missing if they all lack a date.
+pub spec fn Review.has_true_old_date(self, cards: [Card]) -> Bool {
+  any card in cards { card.word == @word and card.due == @was_due } and every card in cards {
+    if card.word == @word and card.due is some(due) {
+      @was_due is some(earliest) and earliest <= due
+    }
+  }
 }
 
 // Compared with an academy that's always open, no word changes its box or comes up sooner, even by

@@ -95,6 +95,11 @@ pub fn Student.new(name: Str, cards: [Card], policy: Policy) -> Student {
     every listed in result.postponements { listed.has_true_reason(policy) }
   }
 
+  // A teacher can find each listed old date in the student's deck.
+  claim if succeeds {
+    every listed in result.postponements { listed.review.has_true_old_date(cards) }
+  }
+
   reviews = schedules.schedule(cards, policy).sorted_by(review => review.word)
   Student {
     name,

@@ -40,7 +40,7 @@ fn expect_in_every_file(written: Cells) {
   expect app_rows("deck") == [["1", written.spelling, written.meaning, "1"]]
   expect app_rows("progress") == [subject + ["1", "1", "2027-03-02", "listening reading"]]
   expect teacher_rows("postponements")
-    == [subject + ["1", "2027-03-01", "2027-03-02", "1", "overdue"]]
+    == [subject + ["1", "2027-03-01", "2027-03-01", "2027-03-02", "1", "overdue"]]
   expect teacher_rows("lost_hints")
     == if written.hint.is_empty() { [] } else { [subject + ["recall", written.hint]] }
   expect teacher_rows("joins") == [[written.spelling, written.meaning, "1", "1", "", ""]]

@@ -34,7 +34,7 @@ expect_exit 0 decks --out out --boxes 1,5,10
 expect_rows out/deck.csv '1,bank,둑,1' '2,bank,은행,1'
 expect_rows out/progress.csv \
   '민지,1,bank,둑,1,1,2027-03-02,listening reading' '민지,2,bank,은행,2,5,2027-03-03,listening'
-expect_rows out/postponements.csv '민지,2,bank,은행,2,2027-03-02,2027-03-03,1,daily_limit'
+expect_rows out/postponements.csv '민지,2,bank,은행,2,2027-03-02,2027-03-02,2027-03-03,1,daily_limit'
 expect_rows out/lost_hints.csv '민지,2,bank,은행,recall,돈'
 expect_rows out/joins.csv 'bank,둑,1,2,,' 'bank,은행,1,2,,'
 
