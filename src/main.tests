@@ -220,6 +220,45 @@ test "look-alike tildes and apostrophes, or a pasted U+FFFC, don't split a word"
   })
 }
 
+test "a joiner or a selector doesn't split a word, but one inside an emoji counts" with scenarios {
+  rows = """
+    goin’\u{fe0f},가는,reading,30,2027-03-20,
+    goin'\u{fe0f},가는,recall,1,2027-03-03,
+    goin',가는,listening,8,2027-03-05,
+    ｃａｔ\u{fe0f},고양이,reading,30,2027-03-20,
+    cat\u{fe0f},고양이,recall,1,2027-03-03,
+    cat,고양이,listening,8,2027-03-05,
+    x–\u{200d}ray,엑스선,reading,30,2027-03-20,
+    x-\u{200d}ray,엑스선,recall,1,2027-03-03,
+    x-ray,엑스선,listening,8,2027-03-05,
+    ph\u{1edf}\u{200d},쌀국수,reading,30,2027-03-20,
+    pho\u{31b}\u{309}\u{200d},쌀국수,recall,1,2027-03-03,
+    ph\u{1edf},쌀국수,listening,8,2027-03-05,
+    short i,\u{439}\u{200d},reading,30,2027-03-20,
+    short i,\u{438}\u{306}\u{200d},recall,1,2027-03-03,
+    unequal,\u{2260}\u{fe0f},reading,30,2027-03-20,
+    unequal,=\u{338}\u{fe0f},recall,1,2027-03-03,
+    teacher,👩\u{200d}🏫,reading,30,2027-03-20,
+    teacher,👩🏫,recall,1,2027-03-03,
+
+    """
+
+  scenarios.run(main, autostart: false, () => {
+    write_file("decks/Mina.csv", header + rows)
+    expect run_command("decks --out out --start 2027-03-02 --daily-limit 20").exit_code == 0
+    expect lines_of("out/progress.csv")[1..] == [
+      "Mina,1,cat,고양이,1,1,2027-03-03,",
+      "Mina,2,goin',가는,1,1,2027-03-03,",
+      "Mina,3,ph\u{1edf},쌀국수,1,1,2027-03-03,",
+      "Mina,4,short i,\u{439}\u{200d},1,1,2027-03-03,listening",
+      "Mina,5,teacher,👩\u{200d}🏫,5,30,2027-03-20,listening recall",
+      "Mina,6,teacher,👩🏫,1,1,2027-03-03,listening reading",
+      "Mina,7,unequal,\u{2260},1,1,2027-03-03,listening",
+      "Mina,8,x-ray,엑스선,1,1,2027-03-03,",
+    ]
+  })
+}
+
 test "was_due is the date in the old deck, or blank, and wanted is the day that was put off"
     with scenarios {
   rows = "ant,개미,recall,1,2027-03-03,\nbee,벌,recall,1,2027-04-20,\n"
