@@ -21,6 +21,8 @@ None.
 11. None of my imported reviews falls on a day that any `--days-off` gave.
 12. Days off never change a word's box, or make its review earlier than it would be without them.
 13. Any `was_due` in the postponements is a date on one of my cards for that word.
+14. How an accent is stored never splits my word. Spellings or meanings that match still match when
+    both have the same joiner or selector in the same place.
 
 ## Other rules
 - The old decks and the results are CSV files, in the formats that README.md gives.
@@ -33,10 +35,13 @@ None.
 - The tildes `~`, `～`, `∼` and `〜` match in a spelling or a meaning, and none of them matches a dash.
   Every file writes a meaning with `~`. Spellings, hints and students' names keep their tildes.
 - The invisible characters are control characters, U+FFFC and all that Unicode calls ignorable, such
-  as soft hyphens and marks of text direction. A Hangul filler or an empty braille cell is a space. A
-  joiner or a selector still counts where it may change what's before it, such as an emoji or a
-  letter of another script, but never after an English or Korean letter, or a tilde. In a word, that
-  includes a letter that's only stored another way, such as the Kelvin sign for K.
+  as soft hyphens and marks of text direction. A Hangul filler or an empty braille cell is a space.
+- A joiner or a selector still counts where it may change what's before it, such as an emoji or a
+  letter of another script, but never after a Latin or Korean letter, or a tilde. It goes by that
+  character without its accents, so it counts after `й`, as after `и`, but not after `ở` or `≠`.
+- In a spelling, a joiner or a selector goes by the character's plain form, so it doesn't count after
+  `’`, a dash or `™`. Nor does it after a digit or a Greek letter, since `2` matches `²`, and `μ` the
+  micro sign. So a keycap emoji matches with or without its selector, in a spelling only.
 - The class deck spells a word as most cards do. In a tie it prefers lower case, then any apostrophe
   to a backtick or ´, and then plain characters such as ' to ’.
 - Word ids follow the deck's sorted order, so they can change if the decks do.

@@ -180,8 +180,8 @@ For the class:
 - The rule for comparing meanings drops no visible character, so different meanings of a spelling stay
   separate. It ignores extra spaces, invisible characters, how an accent or a Hangul syllable is
   stored, and the choice of `~`, `～`, `∼` or `〜`. The exception is an invisible joiner, such as the one
-  inside an emoji. Which joiners count isn't proved, and one after a letter such as `ở` can split a word
-  by how its accent is stored (see [REVIEWS.md](REVIEWS.md)).
+  inside an emoji. Which joiners count is only tested, and so is that an accent before one can be stored
+  in any way.
 - The results are made from that deck and every student who was read, with the options and the sheet
   that were given.
 - Saving the results is the only step that writes a file, and it only runs once `--out` has been found
@@ -202,6 +202,8 @@ The proofs rely on the claims of Stet's own libraries, and don't rule out a cras
 - Which spellings count as the same, and which of them the class deck shows.
 - Which invisible characters are kept as joiners, and which count as a gap. Every one in Unicode is
   tried on English and Korean text.
+- That spellings or meanings that match still match with the same joiner or selector in both. Each
+  character that has another form is tried, and so are runs of accents and invisible characters.
 - Which of two equally weak words goes first on a full day, the missing skills, the number of students
   for each word, and the order of rows.
 - That the five files appear together or not at all, through simulated kills, power cuts, disk

@@ -52,8 +52,8 @@ fn is_whole_number(text: Str) -> Bool {
 }
 
 fn parse_card(row: Row) -> Card {
-  spelling = words.tidy(words.settle(row.cell("word")))
-  word = parse_word(row, spelling, words.settle(row.cell("meaning")))
+  spelling = words.tidy(row.cell("word"))
+  word = parse_word(row, spelling, row.cell("meaning"))
   skill = parse_skill(row.cell("skill"))
     else fail row.invalid("skill must be listening, reading or recall")
   earned_days = parse_days(row.cell("interval_days"))

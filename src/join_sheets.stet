@@ -43,6 +43,6 @@ fn parse_join(row: Row) -> Join {
 // blank. It's tidied first too, since an invisible character could hide a mark.
 fn text_in(row: Row, column: Str) -> Text? {
   unmarked = csv.unescape_formula(words.tidy(row.cell(column)))
-  text = words.tidy(words.settle(unmarked))
+  text = words.tidy(unmarked)
   if text.is_empty() { none } else { text }
 }

@@ -88,14 +88,10 @@ fn is_lost(text: Str) -> Bool {
   text.contains("\u{fffd}") or text.replace("\u{fe0f}", "") == "#NAME?"
 }
 
-fn fully_tidy(text: Str) -> Text {
-  if tidy(text) == text { text } else { fully_tidy(tidy(text)) }
-}
-
 test "any text arrives tidied, unless it's blank or damaged" (typed: Cells) with scenarios {
   written = Cells {
-    spelling: fully_tidy(typed.spelling),
-    meaning: fully_tidy(typed.meaning).replace("～", "~").replace("∼", "~").replace("〜", "~"),
+    spelling: tidy(typed.spelling),
+    meaning: tidy(typed.meaning).replace("～", "~").replace("∼", "~").replace("〜", "~"),
     hint: if tidy(typed.hint).is_empty() { "" } else { unicode.trim(typed.hint) },
   }
 
@@ -139,7 +135,7 @@ fn expect_round_trip(out: Str) {
   expect_same_files(out, "{out}-again")
 }
 
-test "a word can be joined even if tidying it once leaves a joiner that doesn't count"
+test "a word can be joined even if its joiners follow a letter that's stored another way"
     with scenarios {
   text = each("\u{212a}\u{200d}", "x\u{301}" + "\u{1dca}\u{200d}".repeat(5))
   scenarios.run(main.main, autostart: false, () => {

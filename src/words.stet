@@ -40,35 +40,47 @@ fn is_tilde(c: Char) -> Bool { c is '~' | '\u{ff5e}' | '\u{223c}' | '\u{301c}' }
 // Phones type an apostrophe as ’, or as ‘ at the start of a word. Dictionaries print several kinds
 // of hyphen, and Korean keyboards have a mode for full-width letters.
 fn plain_spelling(spelling: Str) -> Text {
-  var plain = ""
+  var plain = "", base = ' '
 
   // NFKC would turn ´ into a space and an accent.
-  for c in unicode.nfkc(tidy(spelling).replace("´", "'")).chars {
-    plain.push_char(match c {
+  for typed in unicode.nfkc(tidy(spelling).replace("´", "'")).chars {
+    c = match typed {
       '‘' | '’' | 'ʼ' | '`' => '\''
-      _ if is_tilde(c) => '~'
-      else => if unicode.category(c) is :dash_punctuation { '-' } else { c }
-    })
+      _ if is_tilde(typed) => '~'
+      else => if unicode.category(typed) is :dash_punctuation { '-' } else { typed }
+    }
+
+    if is_invisible(c) {
+      if not changes_spelling(c, base) { continue }
+    } else if not is_accent(c) or c == iota_below {
+      base = c
+    }
+
+    plain.push_char(c)
   }
 
   plain
 }
 
+// This accent becomes the letter ι when case is ignored.
+const iota_below = '\u{345}'
+
+// A joiner that tidying kept is judged again by the plain form that it now follows. It can't count
+// after a digit or a Greek letter, since some of those match a form, such as ² or the micro sign,
+// after which tidying drops it.
+fn changes_spelling(c: Char, base: Char) -> Bool {
+  changes_look(c, base) and not base.is_digit() and unicode.script(base) is not :greek
+}
+
 // Removes the differences that a reader can't see: extra spaces, the invisible characters that come
 // along when text is pasted, and whether Hangul is stored as syllables or as separate letters.
+// Tidying again changes nothing, so a word that's written out reads back the same.
 pub fn tidy(text: Str) -> Text {
   claim utf8_chars(result) == forms.normalize_spec(:nfc, as_seen(text.chars.remaining()))
 
   kept = remove_unseen(text)
   proof forms.form_matches_spec(:nfc, kept)
   unicode.nfc(kept)
-}
-
-// Tidying can leave a joiner where it no longer counts, as when the Kelvin sign becomes a K. This
-// returns text that only needs tidying once, so that a word that's written out reads back the same.
-pub fn settle(take text: Text) -> Text {
-  while text.chars.any(c => is_invisible(c)) and tidy(text) != text { text = tidy(text) }
-  text
 }
 
 // Leaves out the invisible characters that tidying keeps, such as a selector after #.
@@ -84,20 +96,23 @@ pub fn without_joiners(tidy_text: Str) -> Text {
 fn remove_unseen(text: Str) -> Text {
   claim utf8_chars(result) == as_seen(text.chars.remaining())
 
-  var kept = "", previous = ' '
+  var kept = "", base = ' ', is_after_gap = true
   spec var done: [Char] = []
   for c in text.chars {
     invariant done + _rest.chars.remaining() == text.chars.remaining()
-    invariant utf8_chars(kept) == as_seen(done) and previous == last_seen(done)
+    invariant utf8_chars(kept) == as_seen(done)
+    invariant base == last_base(done) and is_after_gap == ends_in_gap(done)
 
     spec done = done + [c]
     if is_gap(c) {
-      previous = ' '
+      base = ' '
+      is_after_gap = true
     } else if not is_invisible(c) {
-      if previous == ' ' and not kept.is_empty() { kept.push_char(' ') }
+      if is_after_gap and not kept.is_empty() { kept.push_char(' ') }
       kept.push_char(c)
-      previous = c
-    } else if changes_look(c, previous) {
+      if not is_accent(c) { base = c }
+      is_after_gap = false
+    } else if changes_look(c, base) {
       kept.push_char(c)
     }
   }
@@ -121,21 +136,35 @@ fn is_invisible(c: Char) -> Bool {
   unicode.is_default_ignorable(c) or c is '\u{0}'..='\u{1f}' | '\u{7f}'..='\u{9f}' | '\u{fffc}'
 }
 
+// That's any mark on a letter, even a vowel sign. Unicode calls the two half-width kana marks
+// letters, but they match their full-width forms.
+fn is_accent(c: Char) -> Bool {
+  unicode.category(c) is :nonspacing_mark | :spacing_mark or c is '\u{ff9e}' | '\u{ff9f}'
+}
+
 // A joiner, a variation selector or a flag's tag changes how an emoji looks, or a letter in a
-// script such as Arabic. It does nothing to English, Korean or a tilde.
-fn changes_look(c: Char, previous: Char) -> Bool {
+// script such as Arabic. It does nothing to English, Korean or a tilde. The base is the character
+// that it follows. Accents have no say, since they can be stored in several ways and orders.
+fn changes_look(c: Char, base: Char) -> Bool {
   is_modifier = match c {
     '\u{200c}' | '\u{200d}' | '\u{180b}'..='\u{180f}' | '\u{fe00}'..='\u{fe0f}' => true
     '\u{e0020}'..='\u{e007f}' | '\u{e0100}'..='\u{e01ef}' => true
     else => false
   }
 
-  is_modifier and match previous {
+  if not is_modifier { return false }
+  bare = without_accents(base)
+  match bare {
     '0'..='9' | '#' | '*' => c == '\u{fe0f}'  // That makes the emoji of a key.
     '©' | '®' => true
-    '\u{0}'..='\u{36f}' => false  // These include English letters and their accents.
-    else => unicode.script(previous) is not :hangul and not is_tilde(previous)
+    '\u{0}'..='\u{36f}' => false
+    else => unicode.script(bare) is not :latin | :hangul and not is_tilde(bare)
   }
+}
+
+// Returns и for й and = for ≠, or an accent itself if that's all there is.
+fn without_accents(c: Char) -> Char {
+  unicode.nfd("{c}").char_list().first_where(part => not is_accent(part)) else c
 }
 
 // Two meanings that a reader can tell apart by more than a tilde's shape are never merged, and one
@@ -170,10 +199,10 @@ pub spec fn as_seen(chars: [Char]) -> [Int] {
   earlier = chars[..chars.size - 1]
   seen = as_seen(earlier)
   if not is_visible(last) {
-    return if changes_look(last, last_seen(earlier)) { seen + [Int(last)] } else { seen }
+    return if changes_look(last, last_base(earlier)) { seen + [Int(last)] } else { seen }
   }
 
-  if seen.size > 0 and last_seen(earlier) == ' ' {
+  if seen.size > 0 and ends_in_gap(earlier) {
     seen + [' '] + [Int(last)]
   } else {
     seen + [Int(last)]
@@ -190,9 +219,15 @@ spec fn is_visible(c: Char) -> Bool {
     and c != '\u{fffc}'
 }
 
-// The last visible character, or a space if there's none or a gap follows it.
-spec fn last_seen(chars: [Char]) -> Char {
+// Nothing is visible after the last gap, or at all.
+spec fn ends_in_gap(chars: [Char]) -> Bool {
+  last = chars.last() else return true
+  is_gap(last) or not is_visible(last) and ends_in_gap(chars[..chars.size - 1])
+}
+
+// The last visible character that isn't an accent, or a space if there's none or a gap follows it.
+spec fn last_base(chars: [Char]) -> Char {
   last = chars.last() else return ' '
   if is_gap(last) { return ' ' }
-  if is_visible(last) { last } else { last_seen(chars[..chars.size - 1]) }
+  if is_visible(last) and not is_accent(last) { last } else { last_base(chars[..chars.size - 1]) }
 }

@@ -39,6 +39,10 @@ test "nothing that can't be seen splits an English or Korean word, or passes for
 test "characters that change how their neighbors look do count" {
   expect Word("cook", "👨\u{200d}🍳") != Word("cook", "👨🍳")
   expect Word("love", "❤\u{fe0f}") != Word("love", "❤")
+  expect Word("👩\u{200d}🏫", "교사") != Word("👩🏫", "교사")
+  expect Word("❤\u{fe0f}", "사랑") != Word("❤", "사랑")
+  expect Word("one", "1\u{fe0f}\u{20e3}") != Word("one", "1\u{20e3}")
+  expect Word("mark", "™\u{fe0f}") != Word("mark", "™")
 
   text = each(
     "❤\u{fe0f}\u{200d}🔥",
@@ -47,6 +51,7 @@ test "characters that change how their neighbors look do count" {
     "🏴\u{e0067}\u{e0062}\u{e0077}\u{e006c}\u{e0073}\u{e007f}",
     "葛\u{e0100}",
     "\u{645}\u{6cc}\u{200c}\u{631}\u{648}\u{645}",
+    "\u{915}\u{94d}\u{200d}\u{937}",
   )
 
   expect tidy(text) == text
@@ -102,11 +107,11 @@ test "different spellings of one meaning are different words" {
     != Word(each("résumé", "CV", "re-sume", "re sume", "resume.", "resume2"), "이력서")
 }
 
-test "settled text is the same after a second tidying, whatever comes before a joiner" {
+test "tidy text is the same after a second tidying, whatever comes before a joiner" {
   for code in 0..=0x1ffff {
     c = Char.of(u32(code)) else continue
     for text in ["a{c}", "a{c}\u{200d}"] {
-      once = tidy(settle(text))
+      once = tidy(text)
       expect tidy(once) == once
     }
   }
@@ -118,6 +123,7 @@ const joiners = ['\u{200c}', '\u{200d}', '\u{fe0e}', '\u{fe0f}', '\u{e0067}']
 // for everything else that it matches.
 fn expect_joiners_split_nothing(text: Str) {
   word = Word(text, text)
+  expect tidy(tidy(text)) == tidy(text)
   expect Word(unicode.nfd(text), unicode.nfd(text)) == word
   expect Word(unicode.nfc(text), unicode.nfc(text)) == word
 
@@ -185,4 +191,8 @@ test "a joiner after any form of an English letter, a dash or an apostrophe spel
     if not is_plain { continue }
     for joiner in joiners { expect Word("x{c}{joiner}", "뜻") == plain }
   }
+}
+
+test "a half-width mark matches its other form with a joiner between it and another accent" {
+  expect Word("∼\u{ff9e}\u{fe0f}\u{338}", "뜻") == Word("∼\u{3099}\u{fe0f}\u{338}", "뜻")
 }
