@@ -259,6 +259,27 @@ test "a joiner or a selector doesn't split a word, but one inside an emoji count
   })
 }
 
+test "the Hangul filler U+1160 is a space" with scenarios {
+  rows = """
+    ice\u{1160}cream,아이스크림,reading,30,2027-03-20,
+    ice cream,아이스크림,recall,1,2027-03-03,
+    ice\u{3164}cream,아이스크림,listening,8,2027-03-05,
+    house,큰\u{1160}집,reading,30,2027-03-20,
+    house,큰집,recall,1,2027-03-03,
+
+    """
+
+  scenarios.run(main, autostart: false, () => {
+    write_file("decks/Mina.csv", header + rows)
+    expect run_command("decks --out out --start 2027-03-02 --daily-limit 20").exit_code == 0
+    expect lines_of("out/progress.csv")[1..] == [
+      "Mina,1,house,큰 집,5,30,2027-03-20,listening recall",
+      "Mina,2,house,큰집,1,1,2027-03-03,listening reading",
+      "Mina,3,ice cream,아이스크림,1,1,2027-03-03,",
+    ]
+  })
+}
+
 test "was_due is the date in the old deck, or blank, and wanted is the day that was put off"
     with scenarios {
   rows = "ant,개미,recall,1,2027-03-03,\nbee,벌,recall,1,2027-04-20,\n"
