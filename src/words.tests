@@ -30,9 +30,11 @@ test "nothing that can't be seen splits an English or Korean word, or passes for
     expect Word("{c}ice{c} {c}cream{c}{c}", "{c}얼음{c} {c}과자(간식){c}") == plain
     expect tidy("{c} {c}{c}").is_empty()
 
-    // Inside a word, it's either nothing or a gap.
-    expect tidy("café{c}s") is "cafés" | "café s"
-    expect tidy("은{c}행") is "은행" | "은 행"
+    // Inside a word, a space, a Hangul filler or an empty braille cell is a gap, and any other is
+    // nothing.
+    gap = if c.is_space() or unicode.script(c) is :hangul | :braille { " " } else { "" }
+    expect tidy("café{c}s") == "café{gap}s"
+    expect tidy("은{c}행") == "은{gap}행"
   }
 }
 
