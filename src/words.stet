@@ -128,7 +128,7 @@ fn is_gap(c: Char) -> Bool {
     c.is_space() or unicode.is_default_ignorable_spec(Int(c)) or c == '\u{2800}'
   }
 
-  c.is_space() or c is '\u{115f}' | '\u{3164}' | '\u{ffa0}' | '\u{2800}'
+  c.is_space() or c is '\u{115f}' | '\u{1160}' | '\u{3164}' | '\u{ffa0}' | '\u{2800}'
 }
 
 // U+FFFC is what's left where a picture was pasted.
