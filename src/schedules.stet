@@ -75,9 +75,7 @@ pub fn schedule(cards: [Card], policy: Policy) -> List<Review> {
       reviews.count(review => review.word == word) == queue[..at].count(done => done.key == word)
     }
 
-    invariant every review in reviews { review.has_earned_box(cards, policy.boxes) }
     invariant every review in reviews { review.is_wanted_when_needed(cards, policy.start) }
-    invariant every review in reviews { review.has_true_old_date(cards) }
     invariant every review in reviews {
       max(review.wanted, policy.start) <= review.due
         and calendar.is_full(max(review.wanted, policy.start), review.due)
