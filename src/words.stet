@@ -40,34 +40,40 @@ fn is_tilde(c: Char) -> Bool { c is '~' | '\u{ff5e}' | '\u{223c}' | '\u{301c}' }
 // Phones type an apostrophe as ’, or as ‘ at the start of a word. Dictionaries print several kinds
 // of hyphen, and Korean keyboards have a mode for full-width letters.
 fn plain_spelling(spelling: Str) -> Text {
-  var plain = "", base = ' '
+  var plain = ""
 
   // NFKC would turn ´ into a space and an accent.
-  for typed in unicode.nfkc(tidy(spelling).replace("´", "'")).chars {
-    c = match typed {
+  for c in unicode.nfkc(tidy(spelling).replace("´", "'")).chars {
+    plain.push_char(match c {
       '‘' | '’' | 'ʼ' | '`' => '\''
-      _ if is_tilde(typed) => '~'
-      else => if unicode.category(typed) is :dash_punctuation { '-' } else { typed }
-    }
-
-    if is_invisible(c) {
-      if not changes_spelling(c, base) { continue }
-    } else if not is_accent(c) or c == iota_below {
-      base = c
-    }
-
-    plain.push_char(c)
+      _ if is_tilde(c) => '~'
+      else => if unicode.category(c) is :dash_punctuation { '-' } else { c }
+    })
   }
 
-  plain
+  if plain.is_ascii() { plain } else { drop_idle_joiners(plain) }
+}
+
+// A joiner that tidying kept is judged again, by the plain form that it now follows.
+fn drop_idle_joiners(plain: Str) -> Text {
+  var kept = "", base = ' '
+  for c in plain.chars {
+    if not is_invisible(c) {
+      kept.push_char(c)
+      if not is_accent(c) or c == iota_below { base = c }
+    } else if changes_spelling(c, base) {
+      kept.push_char(c)
+    }
+  }
+
+  kept
 }
 
 // This accent becomes the letter ι when case is ignored.
 const iota_below = '\u{345}'
 
-// A joiner that tidying kept is judged again by the plain form that it now follows. It can't count
-// after a digit or a Greek letter, since some of those match a form, such as ² or the micro sign,
-// after which tidying drops it.
+// A joiner can't count after a digit or a Greek letter, since some of those match a form, such as ²
+// or the micro sign, after which tidying drops it.
 fn changes_spelling(c: Char, base: Char) -> Bool {
   changes_look(c, base) and not base.is_digit() and unicode.script(base) is not :greek
 }
@@ -139,6 +145,7 @@ fn is_invisible(c: Char) -> Bool {
 // That's any mark on a letter, even a vowel sign. Unicode calls the two half-width kana marks
 // letters, but they match their full-width forms.
 fn is_accent(c: Char) -> Bool {
+  if c is '\u{0}'..='\u{7f}' | '가'..='힣' { return false }  // This saves most text a lookup.
   unicode.category(c) is :nonspacing_mark | :spacing_mark or c is '\u{ff9e}' | '\u{ff9f}'
 }
 
