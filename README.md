@@ -208,7 +208,7 @@ The proofs rely on the claims of Stet's own libraries, and don't rule out a cras
   for each word, and the order of rows.
 - That the five files appear together or not at all, through simulated kills, power cuts, disk
   failures and simultaneous runs, and that only their owner can read them.
-- Size: 200 students with 6,000 cards each take a few seconds and about 650 MB. A chain of 200,000
+- Size: 200 students with 6,000 cards each take a few seconds and about 700 MB. A chain of 200,000
   joins takes a few seconds too, and so does a backlog of 200,000 words with 10,000 dates off.
 
 ## What's checked at run time

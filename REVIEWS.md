@@ -1,4 +1,6 @@
 # Reviews
+The three bugs below have since been fixed, and so has gap 1. Of gaps 5 and 11, `��` and `#NAME?` are now
+refused. The rest are open.
 
 ## 2027-01-07, at de811de
 One small bug, on rare text. I found none in the schedule or in `--days-off`.
