@@ -59,6 +59,19 @@ test "characters that change how their neighbors look do count" {
   expect tidy(text) == text
 }
 
+test "a joiner counts after a digit or a Greek letter in a meaning, but not in a spelling" {
+  (joined, bare) = each(("1\u{fe0f}\u{20e3}", "1\u{20e3}"), ("μ\u{200d}m", "μm"))
+  expect Word("a", joined) != Word("a", bare)
+  expect Word(joined, "뜻") == Word(bare, "뜻")
+  expect Word("μ\u{200d}m", "미크론") == Word("\u{b5}m", "미크론")
+}
+
+test "a joiner goes by the character before it without its accents" {
+  expect Word("short i", "\u{439}\u{200d}") == Word("short i", "\u{438}\u{306}\u{200d}")
+  expect Word("short i", "\u{439}\u{200d}") != Word("short i", "\u{439}")
+  expect Word("unequal", "\u{2260}\u{fe0f}") == Word("unequal", "\u{2260}")
+}
+
 test "the shape of an apostrophe counts only in the meaning" {
   apostrophe = each("‘", "’", "ʼ", "`", "´", "\u{ff40}", "\u{1ffd}")
   expect Word("{apostrophe}cause", "왜냐하면") == Word("'cause", "왜냐하면")
