@@ -1,7 +1,9 @@
 // Reads one student's old deck, which is a CSV file with a row for each card.
 import time { Date }
 import unicode
+import ./joiners
 import ./tables { Row }
+import ./tidying { tidy }
 import ./words { Word }
 
 pub type Skill = listening | reading | recall
@@ -52,7 +54,7 @@ fn is_whole_number(text: Str) -> Bool {
 }
 
 fn parse_card(row: Row) -> Card {
-  spelling = words.tidy(row.cell("word"))
+  spelling = tidy(row.cell("word"))
   word = parse_word(row, spelling, row.cell("meaning"))
   skill = parse_skill(row.cell("skill"))
     else fail row.invalid("skill must be listening, reading or recall")
@@ -73,7 +75,7 @@ fn parse_card(row: Row) -> Card {
     skill,
     earned_days,
     due,
-    hint: if words.tidy(hint).is_empty() { "" } else { hint },
+    hint: if tidy(hint).is_empty() { "" } else { hint },
   }
 }
 
@@ -98,7 +100,7 @@ fn text_problem(tidy_text: Str) -> Text? {
     "can't be blank"
   } else if tidy_text.contains("\u{fffd}") {
     "has \u{fffd} where text was lost; type it again, and save the file as \"CSV UTF-8\""
-  } else if tidy_text.starts_with("#") and words.without_joiners(tidy_text) == "#NAME?" {
+  } else if tidy_text.starts_with("#") and joiners.without_joiners(tidy_text) == "#NAME?" {
     "is a spreadsheet's #NAME? error; format the cell as text, and type it again"
   } else {
     none

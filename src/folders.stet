@@ -7,7 +7,7 @@ import ./decks { Deck }
 import ./join_sheets
 import ./joins { Joins }
 import ./tables
-import ./words
+import ./tidying { tidy }
 
 pub data StudentDeck { student: Text, deck: Deck }
 
@@ -71,7 +71,7 @@ fn hidden_deck_problem(file: Str) -> Text? {
 
 fn student_name(file: Str) -> Text? {
   (stem, some(extension)) = file.cut_last('.') else return none
-  name = words.tidy(stem)
+  name = tidy(stem)
   if name.is_empty() or not extension.equals_no_case_ascii("csv") { return none }
   name
 }

@@ -3,7 +3,7 @@ import csv
 import ./decks
 import ./joins { Join, Joins }
 import ./tables { Row }
-import ./words
+import ./tidying { tidy }
 
 const columns: List<Text> = ["word", "meaning", "to_word", "to_meaning"]
 
@@ -42,7 +42,7 @@ fn parse_join(row: Row) -> Join {
 // Returns the cell without the marks that keep a spreadsheet from changing it, or none if it's
 // blank. It's tidied first too, since an invisible character could hide a mark.
 fn text_in(row: Row, column: Str) -> Text? {
-  unmarked = csv.unescape_formula(words.tidy(row.cell(column)))
-  text = words.tidy(unmarked)
+  unmarked = csv.unescape_formula(tidy(row.cell(column)))
+  text = tidy(unmarked)
   if text.is_empty() { none } else { text }
 }

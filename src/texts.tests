@@ -5,7 +5,7 @@ import unicode
 import server/scenarios { read_file, run_command, write_file }
 import ./main
 import ./samples { expect_same_files, header }
-import ./words { tidy }
+import ./tidying { tidy }
 
 data Cells { spelling: Text, meaning: Text, hint: Text }
 

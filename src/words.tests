@@ -1,3 +1,5 @@
+import ./tidying { tidy }
+
 test "differences in typing don't make a new word" {
   expect Word(
     each("Ice Cream", " ice \u{a0}cream\n", "ice\u{200b} cre\u{ad}am\u{feff}"),
@@ -122,17 +124,7 @@ test "different spellings of one meaning are different words" {
     != Word(each("résumé", "CV", "re-sume", "re sume", "resume.", "resume2"), "이력서")
 }
 
-test "tidy text is the same after a second tidying, whatever comes before a joiner" {
-  for code in 0..=0x1ffff {
-    c = Char.of(u32(code)) else continue
-    for text in ["a{c}", "a{c}\u{200d}"] {
-      once = tidy(text)
-      expect tidy(once) == once
-    }
-  }
-}
-
-const joiners = ['\u{200c}', '\u{200d}', '\u{fe0e}', '\u{fe0f}', '\u{e0067}']
+const some_joiners = ['\u{200c}', '\u{200d}', '\u{fe0e}', '\u{fe0f}', '\u{e0067}']
 
 // The text is compared with the forms of it that Unicode has, and with its own key, which stands
 // for everything else that it matches.
@@ -145,7 +137,7 @@ fn expect_joiners_split_nothing(text: Str) {
   forms: List<Text> = [unicode.nfd(text), unicode.nfc(text), word.spelling_key, word.meaning]
   for other in Set.of(forms) {
     if other == text { continue }
-    for joiner in joiners {
+    for joiner in some_joiners {
       (one, two) = ("{text}{joiner}", "{other}{joiner}")
       if Word(other, "뜻") == Word(text, "뜻") { expect Word(one, "뜻") == Word(two, "뜻") }
       if Word("a", other) == Word("a", text) { expect Word("a", one) == Word("a", two) }
@@ -204,7 +196,7 @@ test "a joiner after any form of an English letter, a dash or an apostrophe spel
     is_plain = unicode.nfd(plain.spelling_key).chars
       .all(part => part is 'a'..='z' | '-' | '\'' | '\u{300}'..='\u{36f}')
     if not is_plain { continue }
-    for joiner in joiners { expect Word("x{c}{joiner}", "뜻") == plain }
+    for joiner in some_joiners { expect Word("x{c}{joiner}", "뜻") == plain }
   }
 }
 
