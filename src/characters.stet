@@ -1,12 +1,10 @@
 // Sorts characters into the kinds that matter when words are matched.
 import unicode
 
-// Korean keyboards and dictionaries have several, which all stand for a word that's left out.
-pub fn is_tilde(c: Char) -> Bool { c is '~' | '\u{ff5e}' | '\u{223c}' | '\u{301c}' }
-
 // People type a Hangul filler or an empty braille cell where an app won't take a space.
 pub fn is_gap(c: Char) -> Bool {
-  // `as_seen` relies on this too, so it mustn't miss a space, or take in anything that shows.
+  // `tidying.as_seen` relies on this too, so it mustn't miss a space, or take in anything that
+  // shows.
   claim if c.is_space() { result }
   claim if result {
     c.is_space() or unicode.is_default_ignorable_spec(Int(c)) or c == '\u{2800}'
@@ -30,4 +28,17 @@ pub fn is_accent(c: Char) -> Bool {
 // Returns и for й and = for ≠, or an accent itself if that's all there is.
 pub fn without_accents(c: Char) -> Char {
   unicode.nfd("{c}").char_list().first_where(part => not is_accent(part)) else c
+}
+
+// Korean keyboards and dictionaries have several, which all stand for a word that's left out.
+pub fn is_tilde(c: Char) -> Bool { c is '~' | '\u{ff5e}' | '\u{223c}' | '\u{301c}' }
+
+// Phones type an apostrophe as ’, or as ‘ at the start of a word, and dictionaries print several
+// kinds of hyphen. Any other character is returned as it is.
+pub fn plain_punctuation(c: Char) -> Char {
+  match c {
+    '‘' | '’' | 'ʼ' | '`' => '\''
+    _ if is_tilde(c) => '~'
+    else => if unicode.category(c) is :dash_punctuation { '-' } else { c }
+  }
 }

@@ -100,11 +100,17 @@ fn text_problem(tidy_text: Str) -> Text? {
     "can't be blank"
   } else if tidy_text.contains("\u{fffd}") {
     "has \u{fffd} where text was lost; type it again, and save the file as \"CSV UTF-8\""
-  } else if tidy_text.starts_with("#") and joiners.without_joiners(tidy_text) == "#NAME?" {
+  } else if is_formula_error(tidy_text) {
     "is a spreadsheet's #NAME? error; format the cell as text, and type it again"
   } else {
     none
   }
+}
+
+fn is_formula_error(tidy_text: Str) -> Bool {
+  // Tidy text never begins with a joiner, so this saves nearly all text from being copied.
+  if not tidy_text.starts_with("#") { return false }
+  tidy_text.chars.filter(c => not joiners.is_joiner(c)) == "#NAME?".char_list()
 }
 
 fn parse_skill(text: Str) -> Skill? { Skill.from_name(text.lower_ascii()) }

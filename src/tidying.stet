@@ -4,9 +4,9 @@ import unicode/forms
 import ./characters
 import ./joiners
 
-// Removes the differences that a reader can't see: extra spaces, the invisible characters that come
-// along when text is pasted, and whether Hangul is stored as syllables or as separate letters.
-// Tidying again changes nothing, so a word that's written out reads back the same.
+// Drops extra spaces and the invisible characters that come along when text is pasted, and stores
+// each accent and Hangul syllable in one way. The only invisible characters left are the joiners
+// that count. Tidying again changes nothing, so a word that's written out reads back the same.
 pub fn tidy(text: Str) -> Text {
   claim utf8_chars(result) == forms.normalize_spec(:nfc, as_seen(text.chars.remaining()))
 
@@ -34,7 +34,7 @@ fn remove_unseen(text: Str) -> Text {
       kept.push_char(c)
       if not characters.is_accent(c) { base = c }
       is_after_gap = false
-    } else if joiners.changes_look(c, base) {
+    } else if joiners.counts(c, base, :tidy_text) {
       kept.push_char(c)
     }
   }
@@ -42,7 +42,7 @@ fn remove_unseen(text: Str) -> Text {
   kept
 }
 
-// The code points of the visible characters and of those that change their look, with one space
+// The code points of the visible characters and of the joiners that count, with one space
 // wherever there's a gap between two.
 pub spec fn as_seen(chars: [Char]) -> [Int] {
   // No visible character is lost, added or moved.
@@ -53,7 +53,8 @@ pub spec fn as_seen(chars: [Char]) -> [Int] {
   earlier = chars[..chars.size - 1]
   seen = as_seen(earlier)
   if not is_visible(last) {
-    return if joiners.changes_look(last, last_base(earlier)) { seen + [Int(last)] } else { seen }
+    is_kept = joiners.counts(last, last_base(earlier), :tidy_text)
+    return if is_kept { seen + [Int(last)] } else { seen }
   }
 
   if seen.size > 0 and ends_in_gap(earlier) {

@@ -15,10 +15,18 @@ pub Word is Ordered
 pub fn Word.new(spelling: Str, meaning: Str) -> Word {
   claim utf8_chars(result.meaning) == as_meaning(meaning)
 
-  Word {
-    spelling_key: unicode.name_key(plain_spelling(spelling)),
-    meaning: plain_tildes(tidy(meaning)),
+  Word { spelling_key: key_of(tidy(spelling)), meaning: plain_tildes(tidy(meaning)) }
+}
+
+// NFKC gives the plain form of a character such as a full-width letter, which Korean keyboards have
+// a mode for. It would turn ´ into a space and an accent, so that's replaced first.
+fn key_of(tidy_spelling: Str) -> Text {
+  var plain = ""
+  for c in unicode.nfkc(tidy_spelling.replace("´", "'")).chars {
+    plain.push_char(characters.plain_punctuation(c))
   }
+
+  unicode.name_key(joiners.filter_for_key(plain))
 }
 
 fn plain_tildes(text: Str) -> Text {
@@ -35,23 +43,6 @@ fn plain_tildes(text: Str) -> Text {
   }
 
   plain
-}
-
-// Phones type an apostrophe as ’, or as ‘ at the start of a word. Dictionaries print several kinds
-// of hyphen, and Korean keyboards have a mode for full-width letters.
-fn plain_spelling(spelling: Str) -> Text {
-  var plain = ""
-
-  // NFKC would turn ´ into a space and an accent.
-  for c in unicode.nfkc(tidy(spelling).replace("´", "'")).chars {
-    plain.push_char(match c {
-      '‘' | '’' | 'ʼ' | '`' => '\''
-      _ if characters.is_tilde(c) => '~'
-      else => if unicode.category(c) is :dash_punctuation { '-' } else { c }
-    })
-  }
-
-  if plain.is_ascii() { plain } else { joiners.drop_idle_joiners(plain) }
 }
 
 // Two meanings that a reader can tell apart by more than a tilde's shape are never merged, and one
