@@ -1,24 +1,13 @@
 // Gives the real main a sheet of joins, on a simulated machine.
-import server/scenarios { CommandResult, read_file, run_command, write_file }
-import ./main
-import ./samples { expect_same_files, header, lost_to_formula }
-
-const sheet_header = "word,meaning,students,meanings,to_word,to_meaning\n"
-
-fn with_files(files: [(Str, Text)], scene: fn()) {
-  scenarios.run(main.main, autostart: false, () => {
-    for (path, contents) in files { write_file(path, contents) }
-    scene()
-  })
+import server/scenarios { read_file, run_command, write_file }
+import ./harness {
+  File, JoinCounts, Summary, deck, expect_imported, expect_refused, expect_same_files, rows_of,
+  run_import, with_files,
 }
+import ./samples { lost_to_formula }
 
-fn run_import(out: Str = "results", sheet: Str = "joins.csv") -> CommandResult {
-  run_command("decks --out {out} --start 2027-03-02 --daily-limit 1 --joins {sheet}")
-}
-
-fn rows_of(file: Str) -> List<Text> {
-  text = read_file("results/{file}.csv") else panic("that file is written")
-  text.lines()[1..].map(line => copy line)
+fn sheet(rows: Str, path: Str = "joins.csv") -> File {
+  File(path, "word,meaning,students,meanings,to_word,to_meaning\n{rows}")
 }
 
 test "a joined word has one box, from its weakest card, and all its hints" with scenarios {
@@ -30,41 +19,32 @@ test "a joined word has one box, from its weakest card, and all its hints" with 
 
     """
 
-  sheet = sheet_header + "bank,둑,1,3,,\nbank,은행,1,3,,은행\nbank,은행(금융),2,3,,은행\n"
+  given = sheet("bank,둑,1,3,,\nbank,은행,1,3,,은행\nbank,은행(금융),2,3,,은행\n")
   jun = "bank,은행(금융),recall,8,2027-03-05,\n"
-  with_files(
-    [("decks/Jun.csv", header + jun), ("decks/Mina.csv", header + mina), ("joins.csv", sheet)],
-    () => {
-      expect run_import() == CommandResult {
-        stdout: """
-          Students: 2
-          Words in the class deck: 2
-          Spellings with several meanings: 1
-          Box intervals in days: 1,3,7,14,30
-          Reviews: 3
-          Reviews of words that lacked a skill: 2
-          Postponed reviews: 1
-          Longest postponement in days: 1
-          Lost hints: 2
-          Joined words: 1
-          Unused joins: 0
+  with_files([deck("Jun", jun), deck("Mina", mina), given], () => {
+    expect_imported(run_import("--joins joins.csv", limit: 1), Summary {
+      students: 2,
+      words: 2,
+      shared_spellings: 1,
+      reviews: 3,
+      lacking_a_skill: 2,
+      postponed: 1,
+      longest_delay: 1,
+      lost_hints: 2,
+      joins: JoinCounts { joined: 1, unused: 0 },
+    })
 
-          """,
-      }
-
-      expect rows_of("deck") == ["1,bank,둑,1", "2,bank,은행,2"]
-      expect rows_of("progress") == [
-        "Jun,2,bank,은행,3,7,2027-03-05,listening reading",
-        "Mina,1,bank,둑,3,7,2027-03-03,listening reading",
-        "Mina,2,bank,은행,1,1,2027-03-02,",
-      ]
-      expect rows_of("lost_hints")
-        == ["Mina,1,bank,둑,recall,강", "Mina,2,bank,은행,listening recall,돈"]
-      expect rows_of("joins")
-        == ["bank,둑,1,2,,", "bank,은행,1,2,,", "bank,은행(금융),2,2,bank,은행"]
-      expect read_file("joins.csv") == sheet
-    },
-  )
+    expect rows_of("deck") == ["1,bank,둑,1", "2,bank,은행,2"]
+    expect rows_of("progress") == [
+      "Jun,2,bank,은행,3,7,2027-03-05,listening reading",
+      "Mina,1,bank,둑,3,7,2027-03-03,listening reading",
+      "Mina,2,bank,은행,1,1,2027-03-02,",
+    ]
+    expect rows_of("lost_hints")
+      == ["Mina,1,bank,둑,recall,강", "Mina,2,bank,은행,listening recall,돈"]
+    expect rows_of("joins") == ["bank,둑,1,2,,", "bank,은행,1,2,,", "bank,은행(금융),2,2,bank,은행"]
+    expect read_file(given.path) == given.contents
+  })
 }
 
 test "joins pass through unused ones, to a target that needn't be on a card" with scenarios {
@@ -86,28 +66,14 @@ test "joins pass through unused ones, to a target that needn't be on a card" wit
     """
 
   mina = "color,색,reading,20,2027-03-03,\ncolor,빛깔,recall,2,2027-03-03,\n"
-  files: List<(Str, Text)> = [
-    ("decks/Jun.csv", header + jun),
-    ("decks/Mina.csv", header + mina),
-    ("joins.csv", sheet_header + rows),
-  ]
-  with_files(files, () => {
-    expect run_import() == CommandResult {
-      stdout: """
-        Students: 2
-        Words in the class deck: 3
-        Spellings with several meanings: 0
-        Box intervals in days: 1,3,7,14,30
-        Reviews: 4
-        Reviews of words that lacked a skill: 4
-        Postponed reviews: 0
-        Longest postponement in days: 0
-        Lost hints: 0
-        Joined words: 3
-        Unused joins: 2
-
-        """,
-    }
+  with_files([deck("Jun", jun), deck("Mina", mina), sheet(rows)], () => {
+    expect_imported(run_import("--joins joins.csv", limit: 1), Summary {
+      students: 2,
+      words: 3,
+      reviews: 4,
+      lacking_a_skill: 4,
+      joins: JoinCounts { joined: 3, unused: 2 },
+    })
 
     expect rows_of("deck") == ["1,color,색,2", "2,colour,물들이다,1", "3,receive,받다,1"]
     expect rows_of("joins") == [
@@ -123,7 +89,7 @@ test "joins pass through unused ones, to a target that needn't be on a card" wit
 }
 
 test "a sheet from Excel is read, and the new one can be given back" with scenarios {
-  deck = """
+  mina = """
     word,meaning,skill,interval_days,due,hint,tag
     January,1월,recall,8,2027-03-04,,month
     January,일월,reading,3,2027-03-03,,
@@ -135,29 +101,20 @@ test "a sheet from Excel is read, and the new one can be given back" with scenar
 
     """
 
-  sheet = "\u{feff}To_Meaning,TO_WORD,note,Meaning,Word\r\n'1월,,checked,일월,january\r\n,,,,\r\n"
-    + ",'-able,,∼할 수 있는,'-ible\r\n,it is,,그것은,'tis\r\n제1월,,,1월,Jan\r\n"
-  with_files([("decks/Mina.csv", deck), ("joins.csv", sheet)], () => {
-    first = run_import()
-    expect first == CommandResult {
-      stdout: """
-        Students: 1
-        Words in the class deck: 4
-        Spellings with several meanings: 0
-        Box intervals in days: 1,3,7,14,30
-        Reviews: 4
-        Reviews of words that lacked a skill: 4
-        Postponed reviews: 0
-        Longest postponement in days: 0
-        Lost hints: 0
-        Joined words: 3
-        Unused joins: 1
-        Ignored columns: tag
+  from_excel =
+    "\u{feff}To_Meaning,TO_WORD,note,Meaning,Word\r\n'1월,,checked,일월,january\r\n,,,,\r\n"
+      + ",'-able,,∼할 수 있는,'-ible\r\n,it is,,그것은,'tis\r\n제1월,,,1월,Jan\r\n"
+  with_files([File("decks/Mina.csv", mina), File("joins.csv", from_excel)], () => {
+    first = run_import("--joins joins.csv", limit: 1)
+    expect_imported(first, Summary {
+      words: 4,
+      reviews: 4,
+      lacking_a_skill: 4,
+      joins: JoinCounts { joined: 3, unused: 1 },
+      ignored_columns: "tag",
+    })
 
-        """,
-    }
-
-    expect run_import("again", "results/joins.csv") == first
+    expect run_import("--joins results/joins.csv", out: "again", limit: 1) == first
     expect_same_files("results", "again")
   })
 }
@@ -168,12 +125,6 @@ const banks = """
   bank,제방,recall,3,2027-03-03,
 
   """
-
-fn expect_refused(exit_code: Int, messages: [Str]) {
-  stderr = messages.map(message => "classboxes: {message}\n").join("")
-  expect run_import() == CommandResult { exit_code, stderr }
-  expect read_file("results/deck.csv") is none
-}
 
 test "a sheet with a mistake is refused, and nothing is written" with scenarios {
   (rows, problem) = each(
@@ -192,52 +143,54 @@ test "a sheet with a mistake is refused, and nothing is written" with scenarios 
     ("able,~할 수 있는,,,#NAME?,\n", "line 2: to_word {lost_to_formula}"),
   )
 
-  with_files([("decks/Mina.csv", header + banks), ("joins.csv", sheet_header + rows)], () => {
-    expect_refused(1, ["joins.csv: {problem}"])
+  with_files([deck("Mina", banks), sheet(rows)], () => {
+    expect_refused(run_import("--joins joins.csv"), 1, ["joins.csv: {problem}"])
   })
 }
 
 test "a deck's mistake is reported whether or not the sheet has one too" with scenarios {
-  with_files([("decks/Mina.csv", header + "pear,,recall,0,,"), ("joins.csv", sheet_header)], () => {
+  with_files([deck("Mina", "pear,,recall,0,,"), sheet("")], () => {
     in_deck = "Mina.csv: line 2: meaning can't be blank"
-    expect_refused(1, [in_deck])
-    write_file("joins.csv", sheet_header + ",배,,,,")
-    expect_refused(1, [in_deck, "joins.csv: line 2: word can't be blank"])
+    expect_refused(run_import("--joins joins.csv"), 1, [in_deck])
+    write_file("joins.csv", sheet(",배,,,,").contents)
+    expect_refused(run_import("--joins joins.csv"), 1, [
+      in_deck,
+      "joins.csv: line 2: word can't be blank",
+    ])
   })
 }
 
 test "a sheet that can't be read is exit 2" with scenarios {
-  with_files([("decks/Mina.csv", header + banks)], () => {
-    expect_refused(2, ["joins.csv: no such file or folder"])
+  with_files([deck("Mina", banks)], () => {
+    expect_refused(run_import("--joins joins.csv"), 2, ["joins.csv: no such file or folder"])
   })
 }
 
 test "the given sheet isn't replaced by importing into its folder" with scenarios {
-  with_files([("decks/Mina.csv", header + banks), ("results/joins.csv", sheet_header)], () => {
-    expect run_import(sheet: "results/joins.csv").exit_code == 3
-    expect read_file("results/joins.csv") == sheet_header
+  given = sheet("", path: "results/joins.csv")
+  with_files([deck("Mina", banks), given], () => {
+    expect run_import("--joins {given.path}").exit_code == 3
+    expect read_file(given.path) == given.contents
   })
 }
 
 test "a second sheet is refused, and nothing is written" with scenarios {
-  files: List<(Str, Text)> = [
-    ("decks/Mina.csv", header + "colour,색,recall,1,2027-03-03,\ngrey,회색,recall,1,2027-03-03,\n"),
-    ("first.csv", sheet_header + "colour,색,,,color,\n"),
-    ("second.csv", sheet_header + "grey,회색,,,gray,\n"),
+  files = [
+    deck("Mina", "colour,색,recall,1,2027-03-03,\ngrey,회색,recall,1,2027-03-03,\n"),
+    sheet("colour,색,,,color,\n", path: "first.csv"),
+    sheet("grey,회색,,,gray,\n", path: "second.csv"),
   ]
   with_files(files, () => {
     second = each("--joins second.csv", "--joins=second.csv", "--joins first.csv")
-    expect run_import(sheet: "first.csv {second}") == CommandResult {
-      exit_code: 2,
-      stderr: "classboxes: --joins: give only one sheet, with all the joins in it (see --help)\n",
-    }
-
-    expect read_file("results/deck.csv") is none
+    expect_refused(run_import("--joins first.csv {second}"), 2, [
+      "--joins: give only one sheet, with all the joins in it (see --help)",
+    ])
   })
 }
 
 test "a sheet or a folder whose name is --joins isn't a second sheet" with scenarios {
-  with_files([("--joins/Mina.csv", header + banks), ("--joins=x", sheet_header)], () => {
+  mina = File { ..deck("Mina", banks), path: "--joins/Mina.csv" }
+  with_files([mina, sheet("", path: "--joins=x")], () => {
     expect run_command(
       "--out out --start 2027-03-02 --daily-limit 1 --joins=--joins=x -- --joins"
     ).exit_code == 0
