@@ -12,6 +12,14 @@ pub fn deck(student: Str, rows: Str) -> File {
   File("decks/{student}.csv", "word,meaning,skill,interval_days,due,hint\n{rows}")
 }
 
+const minji: [u8] = embed "../sample/민지.csv"
+const junho: [u8] = embed "../sample/준호.csv"
+
+// The decks in sample/.
+pub fn sample_decks() -> List<File> {
+  [File("decks/민지.csv", minji.utf8_lossy()), File("decks/준호.csv", junho.utf8_lossy())]
+}
+
 pub fn with_files(files: [File], scene: fn()) {
   on_disk: List<(Str, [u8])> = files.map(file => (file.path[..], file.contents.bytes))
   scenarios.run(main.main, autostart: false, files: on_disk, scene)
@@ -19,11 +27,12 @@ pub fn with_files(files: [File], scene: fn()) {
 
 pub fn run_import(
   options: Str = "",
+  decks: Str = "decks",
   out: Str = "results",
   start: Str = "2027-03-02",
   limit: Int = 20,
 ) -> CommandResult {
-  run_command("decks --out {out} --start {start} --daily-limit {limit} {options}")
+  run_command("{decks} --out {out} --start {start} --daily-limit {limit} {options}")
 }
 
 // What an import prints. The defaults are those of one student whose import was uneventful.
@@ -76,7 +85,9 @@ pub fn expect_refused(run: CommandResult, exit_code: Int, messages: [Str]) {
   expect read_file("results/deck.csv") is none
 }
 
-// The lines of a file such as "progress", below its headings.
+// These take a file's name, such as "progress".
+pub fn headings_of(name: Str) -> Text { contents_of(name).lines()[0] }
+
 pub fn rows_of(name: Str) -> List<Text> { contents_of(name).lines()[1..].map(line => copy line) }
 
 pub fn expect_same_files(out: Str, other: Str) {

@@ -1,55 +1,27 @@
 // These tests run the real main on a simulated machine.
-import server/scenarios {
-  CommandResult, check_all_or_nothing, check_concurrent, read_file, run_command, write_file,
+import server/scenarios { check_all_or_nothing, check_concurrent, read_file, run_command }
+import ./harness {
+  File, Summary, deck, expect_imported, expect_refused, expect_same_files, headings_of, rows_of,
+  run_import, sample_decks, with_files,
 }
-import ./samples { expect_same_files, header, lost_characters, lost_to_formula }
-
-const minji: [u8] = embed "../sample/민지.csv"
-const junho: [u8] = embed "../sample/준호.csv"
-const limits = "--start 2027-03-02 --daily-limit 2"
-
-fn with_sample(scene: fn()) {
-  files: List<(Str, [u8])> = [("decks/민지.csv", minji), ("decks/준호.csv", junho)]
-  scenarios.run(main, autostart: false, files: files, scene)
-}
-
-fn lines_of(path: Str) -> List<Text> {
-  text = read_file(path) else panic("{path} is written")
-  text.lines().map(line => copy line)
-}
-
-fn refusal(exit_code: Int, message: Str) -> CommandResult {
-  CommandResult { exit_code, stderr: "classboxes: {message}\n" }
-}
-
-// Imports a folder of these files, and expects it to be refused with nothing written.
-fn expect_refused(files: [(Str, Text)], message: Str) {
-  scenarios.run(main, autostart: false, () => {
-    for (name, contents) in files { write_file("decks/{name}", contents) }
-    expect run_command("decks --out out {limits}") == refusal(1, message)
-    expect read_file("out/deck.csv") is none
-  })
-}
+import ./samples { header, lost_characters, lost_to_formula }
 
 test "imports the sample decks" with scenarios {
-  with_sample(() => {
-    expect run_command("decks --out out {limits}") == CommandResult {
-      stdout: """
-        Students: 2
-        Words in the class deck: 4
-        Spellings with several meanings: 1
-        Box intervals in days: 1,3,7,14,30
-        Reviews: 5
-        Reviews of words that lacked a skill: 1
-        Postponed reviews: 2
-        Longest postponement in days: 3
-        Lost hints: 3
+  with_files(sample_decks(), () => {
+    expect_imported(run_import(limit: 2), Summary {
+      students: 2,
+      words: 4,
+      shared_spellings: 1,
+      reviews: 5,
+      lacking_a_skill: 1,
+      postponed: 2,
+      longest_delay: 3,
+      lost_hints: 3,
+    })
 
-        """,
-    }
-
-    expect lines_of("out/progress.csv") == [
-      "student,word_id,word,meaning,box,interval_days,due,missing_skills",
+    expect headings_of("progress")
+      == "student,word_id,word,meaning,box,interval_days,due,missing_skills"
+    expect rows_of("progress") == [
       "민지,1,bank,둑,1,1,2027-03-02,",
       "민지,2,bank,은행,3,7,2027-03-02,",
       "민지,3,harbor,항구,5,30,2027-03-03,",
@@ -60,50 +32,45 @@ test "imports the sample decks" with scenarios {
 }
 
 test "the summary names the columns that were ignored" with scenarios {
-  with_sample(() => {
-    write_file("decks/a.csv", "ease,memo," + header + "2.5,fruit,pear,배,recall,0,,")
-    write_file("decks/b.csv", "Memo," + header + "boat,ship,배,recall,0,,")
-    expect run_command("decks --out out {limits}").stdout
-      .ends_with("\nIgnored columns: ease, memo\n")
+  a = File("decks/a.csv", "ease,memo," + header + "2.5,fruit,pear,배,recall,0,,")
+  b = File("decks/b.csv", "Memo," + header + "boat,ship,배,recall,0,,")
+  with_files(sample_decks() + [a, b], () => {
+    expect run_import(limit: 2).stdout.ends_with("\nIgnored columns: ease, memo\n")
   })
 }
 
 test "a student whose name looks like a date keeps it in a teacher's files" with scenarios {
-  with_sample(() => {
-    write_file("decks/Jun2.csv", header + "pear,배,recall,1,2027-03-01,fruit")
-    expect run_command("decks --out out {limits}").exit_code == 0
-    expect lines_of("out/{each("postponements", "lost_hints")}.csv")[1].contains("'Jun2")
+  with_files(sample_decks() + [deck("Jun2", "pear,배,recall,1,2027-03-01,fruit")], () => {
+    expect run_import(limit: 2).exit_code == 0
+    expect rows_of(each("postponements", "lost_hints"))[0].contains("'Jun2")
   })
 }
 
 test "nothing is written unless every deck can be imported" with scenarios {
-  with_sample(() => {
-    write_file("decks/a.csv", header + "pear,,recall,0,,")
-    write_file("decks/b\u{1b}.txt", "")
-    expect run_command("decks --out out {limits}") == CommandResult {
-      exit_code: 1,
-      stderr: "classboxes: a.csv: line 2: meaning can't be blank\n"
-        + "classboxes: b\\x1b.txt: a deck must be a file named STUDENT.csv\n",
-    }
-
-    expect read_file("out/deck.csv") is none
+  bad_files = [deck("a", "pear,,recall,0,,"), File("decks/b\u{1b}.txt", "")]
+  with_files(sample_decks() + bad_files, () => {
+    expect_refused(run_import(), 1, [
+      "a.csv: line 2: meaning can't be blank",
+      "b\\x1b.txt: a deck must be a file named STUDENT.csv",
+    ])
   })
 }
 
 test "a deck whose Hangul was saved as question marks is refused" with scenarios {
-  expect_refused(
-    [
-      ("Jun.csv", header + "ant,개미,recall,8,2027-03-05,\n"),
-      ("Mina.csv", header + "bat,??,recall,40,2027-03-20,\nbat,??,recall,1,2027-03-02,\n"),
-    ],
-    "Mina.csv: line 2: meaning has ?? and no Hangul; save the original again as \"CSV UTF-8\"",
-  )
+  mina = "bat,??,recall,40,2027-03-20,\nbat,??,recall,1,2027-03-02,\n"
+  with_files([deck("Jun", "ant,개미,recall,8,2027-03-05,\n"), deck("Mina", mina)], () => {
+    expect_refused(run_import(), 1, [
+      "Mina.csv: line 2: meaning has ?? and no Hangul; save the original again as \"CSV UTF-8\"",
+    ])
+  })
 }
 
 test "a deck whose meanings were lost is refused, and they don't become one word" with scenarios {
   (lost, problem) = each(("\u{fffd}\u{fffd}", lost_characters), ("#NAME?", lost_to_formula))
   rows = "bank,{lost},reading,30,2027-03-20,\nbank,{lost},recall,1,2027-03-03,\n"
-  expect_refused([("Mina.csv", header + rows)], "Mina.csv: line 2: meaning {problem}")
+  with_files([deck("Mina", rows)], () => {
+    expect_refused(run_import(), 1, ["Mina.csv: line 2: meaning {problem}"])
+  })
 }
 
 test "lost text in a hint or another column doesn't stop an import" with scenarios {
@@ -113,11 +80,10 @@ test "lost text in a hint or another column doesn't stop an import" with scenari
 
     """
 
-  scenarios.run(main, autostart: false, () => {
-    write_file("decks/Mina.csv", "note," + header + rows)
-    run = run_command("decks --out out --start 2027-03-02 --daily-limit 1")
+  with_files([File("decks/Mina.csv", "note," + header + rows)], () => {
+    run = run_import(limit: 1)
     expect run.exit_code == 0 and run.stdout.ends_with("Lost hints: 2\nIgnored columns: note\n")
-    expect lines_of("out/lost_hints.csv")[1..].map(line => line.replace("\"", ""))
+    expect rows_of("lost_hints").map(line => line.replace("\"", ""))
       == ["Mina,1,ant,개미,recall,#NAME?", "Mina,2,bee,벌,recall,\u{fffd}\u{fffd}"]
   })
 }
@@ -130,25 +96,29 @@ test "a deck where two stray quotes swallow cards is refused" with scenarios {
 
     """
 
-  expect_refused(
-    [("Mina.csv", header + rows)],
-    "Mina.csv: line 2: a cell of several lines seems to hold a card; look for a stray \"",
-  )
+  with_files([deck("Mina", rows)], () => {
+    expect_refused(run_import(), 1, [
+      "Mina.csv: line 2: a cell of several lines seems to hold a card; look for a stray \"",
+    ])
+  })
 }
 
 test "a hidden deck is refused" with scenarios {
-  deck = header + "ant,개미,recall,8,2027-03-05,\n"
-  expect_refused(
-    [("Mina.csv", deck), (".Jun.CSV", deck)],
-    ".Jun.CSV: it's hidden; take the dot off the start of its name, or move it out of the folder",
-  )
+  rows = "ant,개미,recall,8,2027-03-05,\n"
+  with_files([deck("Mina", rows), File("decks/.Jun.CSV", header + rows)], () => {
+    expect_refused(run_import(), 1, [
+      ".Jun.CSV: it's hidden; take the dot off the start of its name, or move it out of the folder",
+    ])
+  })
 }
 
 test "iCloud's stand-in for a deck is refused" with scenarios {
-  expect_refused(
-    [("Mina.csv", header + "ant,개미,recall,8,2027-03-05,\n"), (".Jun.csv.icloud", "stand-in\n")],
-    ".Jun.csv.icloud: it's only iCloud's stand-in; download the deck, or move it out of the folder",
-  )
+  stand_in = File("decks/.Jun.csv.icloud", "stand-in\n")
+  with_files([deck("Mina", "ant,개미,recall,8,2027-03-05,\n"), stand_in], () => {
+    expect_refused(run_import(), 1, [
+      ".Jun.csv.icloud: it's only iCloud's stand-in; download the deck, or move it out of the folder",
+    ])
+  })
 }
 
 test "what only resembles damage is imported" with scenarios {
@@ -160,26 +130,14 @@ test "what only resembles damage is imported" with scenarios {
 
     """
 
-  scenarios.run(main, autostart: false, () => {
-    write_file("decks/Mina.csv", header + rows)
-    for name in ["._Mina.csv", ".DS_Store", ".~lock.Mina.csv#"] {
-      write_file("decks/{name}", "x\n")
-    }
-
-    expect run_command("decks --out out --start 2027-03-02 --daily-limit 5") == CommandResult {
-      stdout: """
-        Students: 1
-        Words in the class deck: 3
-        Spellings with several meanings: 0
-        Box intervals in days: 1,3,7,14,30
-        Reviews: 3
-        Reviews of words that lacked a skill: 3
-        Postponed reviews: 0
-        Longest postponement in days: 0
-        Lost hints: 3
-
-        """,
-    }
+  hidden = ["._Mina.csv", ".DS_Store", ".~lock.Mina.csv#"].map(name => File("decks/{name}", "x\n"))
+  with_files(hidden + [deck("Mina", rows)], () => {
+    expect_imported(run_import(limit: 5), Summary {
+      words: 3,
+      reviews: 3,
+      lacking_a_skill: 3,
+      lost_hints: 3,
+    })
   })
 }
 
@@ -194,25 +152,16 @@ test "look-alike tildes and apostrophes, or a pasted U+FFFC, don't split a word"
 
     """
 
-  scenarios.run(main, autostart: false, () => {
-    write_file("decks/Mina.csv", header + rows)
-    write_file("decks/Jun.csv", header + "look at,〜을 보다,recall,8,2027-03-05,\n")
-    expect run_command("decks --out out --start 2027-03-02 --daily-limit 5") == CommandResult {
-      stdout: """
-        Students: 2
-        Words in the class deck: 2
-        Spellings with several meanings: 0
-        Box intervals in days: 1,3,7,14,30
-        Reviews: 3
-        Reviews of words that lacked a skill: 1
-        Postponed reviews: 0
-        Longest postponement in days: 0
-        Lost hints: 0
+  jun = "look at,〜을 보다,recall,8,2027-03-05,\n"
+  with_files([deck("Jun", jun), deck("Mina", rows)], () => {
+    expect_imported(run_import(limit: 5), Summary {
+      students: 2,
+      words: 2,
+      reviews: 3,
+      lacking_a_skill: 1,
+    })
 
-        """,
-    }
-
-    expect lines_of("out/progress.csv")[1..] == [
+    expect rows_of("progress") == [
       "Jun,2,look at,~을 보다,3,7,2027-03-05,listening reading",
       "Mina,1,don't,하지 마,2,3,2027-03-03,",
       "Mina,2,look at,~을 보다,1,1,2027-03-02,",
@@ -243,10 +192,9 @@ test "a joiner or a selector doesn't split a word, but one inside an emoji count
 
     """
 
-  scenarios.run(main, autostart: false, () => {
-    write_file("decks/Mina.csv", header + rows)
-    expect run_command("decks --out out --start 2027-03-02 --daily-limit 20").exit_code == 0
-    expect lines_of("out/progress.csv")[1..] == [
+  with_files([deck("Mina", rows)], () => {
+    expect run_import().exit_code == 0
+    expect rows_of("progress") == [
       "Mina,1,cat,고양이,1,1,2027-03-03,",
       "Mina,2,goin',가는,1,1,2027-03-03,",
       "Mina,3,ph\u{1edf},쌀국수,1,1,2027-03-03,",
@@ -269,10 +217,9 @@ test "the Hangul filler U+1160 is a space" with scenarios {
 
     """
 
-  scenarios.run(main, autostart: false, () => {
-    write_file("decks/Mina.csv", header + rows)
-    expect run_command("decks --out out --start 2027-03-02 --daily-limit 20").exit_code == 0
-    expect lines_of("out/progress.csv")[1..] == [
+  with_files([deck("Mina", rows)], () => {
+    expect run_import().exit_code == 0
+    expect rows_of("progress") == [
       "Mina,1,house,큰 집,5,30,2027-03-20,listening recall",
       "Mina,2,house,큰집,1,1,2027-03-03,listening reading",
       "Mina,3,ice cream,아이스크림,1,1,2027-03-03,",
@@ -283,13 +230,13 @@ test "the Hangul filler U+1160 is a space" with scenarios {
 test "was_due is the date in the old deck, or blank, and wanted is the day that was put off"
     with scenarios {
   rows = "ant,개미,recall,1,2027-03-03,\nbee,벌,recall,1,2027-04-20,\n"
-  scenarios.run(main, autostart: false, () => {
-    write_file("decks/Mina.csv", header + rows)
-    write_file("decks/Jun.csv", header + "ant,개미,recall,0,,\nbee,벌,recall,0,,\n")
-    expect run_command("decks --out out --start 2027-03-02 --daily-limit 1").stdout
+  jun = "ant,개미,recall,0,,\nbee,벌,recall,0,,\n"
+  with_files([deck("Jun", jun), deck("Mina", rows)], () => {
+    expect run_import(limit: 1).stdout
       .contains("Postponed reviews: 2\nLongest postponement in days: 1\n")
-    expect lines_of("out/postponements.csv") == [
-      "student,word_id,word,meaning,box,was_due,wanted,new_due,days,reason",
+    expect headings_of("postponements")
+      == "student,word_id,word,meaning,box,was_due,wanted,new_due,days,reason"
+    expect rows_of("postponements") == [
       "Jun,2,bee,벌,1,,2027-03-02,2027-03-03,1,daily_limit",
       "Mina,2,bee,벌,1,2027-04-20,2027-03-03,2027-03-04,1,daily_limit",
     ]
@@ -297,24 +244,23 @@ test "was_due is the date in the old deck, or blank, and wanted is the day that 
 }
 
 test "reviews that don't fit in the calendar are refused" with scenarios {
-  with_sample(() => {
-    expect run_command("decks --out out --start 9999-12-31 --daily-limit 2")
-      == refusal(1, "민지: the reviews would run past 9999-12-31")
+  with_files(sample_decks(), () => {
+    run = run_import(start: "9999-12-31", limit: 2)
+    expect_refused(run, 1, ["민지: the reviews would run past 9999-12-31"])
   })
 }
 
 test "wrong options are refused" with scenarios {
-  with_sample(() => {
-    write_file("empty/.hidden", "")
-    expect run_command("missing --out out {limits}")
-      == refusal(2, "missing: no such file or folder")
-    expect run_command("empty --out out {limits}") == refusal(2, "empty: it has no decks")
-    expect run_command("decks --out {each("decks", "decks/out")} {limits}")
-      == refusal(2, "--out can't be inside the folder of old decks")
-    expect run_command("decks --out out --start 2027-03-02 --daily-limit 0")
-      == refusal(2, "--daily-limit: must be at least 1 (see --help)")
-    expect run_command("decks --out out {limits} --boxes 3,1")
-      == refusal(2, "--boxes must be days that rise from at least 1, such as 1,3,7 (see --help)")
+  with_files(sample_decks() + [File("empty/.hidden", "")], () => {
+    expect_refused(run_import(decks: "missing"), 2, ["missing: no such file or folder"])
+    expect_refused(run_import(decks: "empty"), 2, ["empty: it has no decks"])
+    expect_refused(run_import(out: each("decks", "decks/out")), 2, [
+      "--out can't be inside the folder of old decks",
+    ])
+    expect_refused(run_import(limit: 0), 2, ["--daily-limit: must be at least 1 (see --help)"])
+    expect_refused(run_import("--boxes 3,1"), 2, [
+      "--boxes must be days that rise from at least 1, such as 1,3,7 (see --help)",
+    ])
   })
 }
 
@@ -331,7 +277,7 @@ table Repeat  | first: Str   | second: Str  | same_as: Str? {
 fn Repeat.option(self) -> Text { "--" + @name.replace("_", "-") }
 
 test "every option has a rule for being given twice" with scenarios {
-  with_sample(() => {
+  with_files(sample_decks(), () => {
     listed = run_command("--help").stdout.lines().filter_map(line => line.words().first())
     expect listed.filter(word => word.starts_with("--")).join(" ")
       == Repeat.all.map(repeat => repeat.option()).join(" ")
@@ -342,12 +288,11 @@ test "lists of days off add up, a second sheet is refused, and otherwise the las
     with scenarios {
   repeat = each(Repeat.all)
   option = repeat.option()
-  with_sample(() => {
-    for sheet in ["a.csv", "b.csv"] { write_file(sheet, "word,meaning,to_word,to_meaning\n") }
-    twice =
-      run_command("decks --out twice {limits} {option} {repeat.first} {option} {repeat.second}")
+  sheets = ["a.csv", "b.csv"].map(path => File(path, "word,meaning,to_word,to_meaning\n"))
+  with_files(sample_decks() + sheets, () => {
+    twice = run_import("{option} {repeat.first} {option} {repeat.second}", out: "twice", limit: 2)
     if repeat.same_as is some(value) {
-      expect twice == run_command("decks --out once {limits} {option} {value}")
+      expect twice == run_import("{option} {value}", out: "once", limit: 2)
       expect_same_files("twice", "once")
     } else {
       expect twice.exit_code == 2 and twice.stderr.contains(option)
@@ -357,23 +302,21 @@ test "lists of days off add up, a second sheet is refused, and otherwise the las
 }
 
 test "earlier results are never replaced" with scenarios {
-  with_sample(() => {
-    write_file("out/deck.csv", "earlier")
-    expect run_command("decks --out out {limits}") == refusal(3, "out: it already exists")
+  with_files(sample_decks() + [File("out/deck.csv", "earlier")], () => {
+    expect_refused(run_import(out: "out"), 3, ["out: it already exists"])
     expect read_file("out/deck.csv") == "earlier"
   })
 }
 
+const sample_import = "decks --out out --start 2027-03-02 --daily-limit 2"
+
 test "whatever fails, the results appear all together or not at all" with scenarios {
-  with_sample(() => check_all_or_nothing("decks --out out {limits}"))
+  with_files(sample_decks(), () => check_all_or_nothing(sample_import))
 }
 
 test "two imports into one folder never mix their files" with scenarios {
-  with_sample(
-    () => check_concurrent(
-      "decks --out out {limits}",
-      "decks --out out --start 2027-04-01 --daily-limit 1 --boxes 2,20",
-      busy: ["in progress"],
-    )
-  )
+  other_import = "decks --out out --start 2027-04-01 --daily-limit 1 --boxes 2,20"
+  with_files(sample_decks(), () => {
+    check_concurrent(sample_import, other_import, busy: ["in progress"])
+  })
 }
