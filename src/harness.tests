@@ -1,5 +1,6 @@
 // Runs the real command on a simulated machine, and reads what it wrote. The model relies on this
 // file, so it mustn't call any of the program's code apart from main.
+import csv
 import server/scenarios { CommandResult, read_file, run_command }
 import ./main
 
@@ -89,6 +90,12 @@ pub fn expect_refused(run: CommandResult, exit_code: Int, messages: [Str]) {
 pub fn headings_of(name: Str) -> Text { contents_of(name).lines()[0] }
 
 pub fn rows_of(name: Str) -> List<Text> { contents_of(name).lines()[1..].map(line => copy line) }
+
+// The same rows as a program reads them, without their quotes.
+pub fn cells_of(name: Str) -> List<List<Text>> {
+  rows = csv.rows(contents_of(name), ',') catch e { panic("{name}.csv isn't valid CSV: {e}") }
+  rows[1..]
+}
 
 pub fn expect_same_files(out: Str, other: Str) {
   for name in ["deck", "progress", "postponements", "lost_hints", "joins"] {

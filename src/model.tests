@@ -1,12 +1,15 @@
 // Compares the whole command with a slow, plain model, which calls none of the program's code.
 // It counts days from Monday 2027-03-01, which is day 1.
 import time { Date }
-import server/scenarios { CommandResult, read_file, run_command, write_file }
-import ./main
-import ./samples { expect_same_files }
+import server/scenarios
+import ./harness {
+  File, JoinCounts, Summary, deck, expect_imported, expect_same_files, rows_of, run_import,
+  with_files,
+}
 
 const start = 10
 const intervals = [2, 4, 8]
+const boxes_option = "--boxes 2,4,8"
 
 // There are few words, so that cards often share one. They're in the class deck's order.
 table Word  | lower: Str | capital: Str | meaning: Str {
@@ -60,8 +63,14 @@ fn days_off_option(days_off: [DayOff]) -> Text {
   if items.is_empty() { "" } else { "--days-off {items.join(",")}" }
 }
 
-fn deck_file(cards: [Card]) -> Text {
-  var text = "word,meaning,skill,interval_days,due,hint\n"
+fn deck_files(cards: [Card]) -> List<File> {
+  Student.all.map(student => {
+    deck(student.name, deck_rows(cards.filter(card => card.student == student)))
+  })
+}
+
+fn deck_rows(cards: [Card]) -> Text {
+  var text = ""
   for card in cards {
     spelling = if card.is_capital { card.word.capital } else { card.word.lower }
     study = if card.study is some(studied) {
@@ -76,7 +85,7 @@ fn deck_file(cards: [Card]) -> Text {
   text
 }
 
-fn sheet_file(joins: [Join]) -> Text {
+fn sheet_file(joins: [Join]) -> File {
   var text = "word,meaning,to_word,to_meaning\n"
   for join in joins {
     (word, target) = (join.word, join.target)
@@ -90,7 +99,7 @@ fn sheet_file(joins: [Join]) -> Text {
     text.add("{join.typed(word)},{word.meaning},{to_word},{to_meaning}\n")
   }
 
-  text
+  File("sheet.csv", text)
 }
 
 fn Join.typed(self, word: Word) -> Text {
@@ -245,46 +254,31 @@ fn Results.add_rows(edit self, subject: Str, cards: [Card], due: Int, days_off: 
 fn names(skills: [Skill]) -> Text { skills.map(skill => skill.name).join(" ") }
 
 // The summary has to agree with the files, which have been checked by then.
-fn expected_summary(results: Results) -> List<Text> {
+fn expected_summary(results: Results, joins: JoinCounts? = none) -> Summary {
   spellings = results.deck.map(row => cell(row, 1).lower_ascii())
   shared = Set.of(spellings).count(spelling => spellings.count(other => other == spelling) > 1)
   delays = results.postponements.filter_map(row => cell(row, 8).to_int())
-  [
-    "Students: 2",
-    "Words in the class deck: {results.deck.size}",
-    "Spellings with several meanings: {shared}",
-    "Box intervals in days: 2,4,8",
-    "Reviews: {results.progress.size}",
-    "Reviews of words that lacked a skill: {results.progress.count(row => cell(row, 7) != "")}",
-    "Postponed reviews: {results.postponements.size}",
-    "Longest postponement in days: {delays.max() else 0}",
-    "Lost hints: {results.lost_hints.size}",
-  ]
-}
-
-fn cell(row: Str, column: Int) -> Text { row.split(',').get(column) else panic("that's a column") }
-
-fn rows_of(file: Str) -> List<Text> {
-  text = read_file("out/{file}.csv") else panic("that file is written")
-  text.lines()[1..].map(line => copy line)
-}
-
-fn write_decks(cards: [Card]) {
-  for student in Student.all {
-    write_file("decks/{student.name}.csv", deck_file(cards.filter(card => card.student == student)))
+  Summary {
+    students: 2,
+    words: results.deck.size,
+    shared_spellings: shared,
+    boxes: "2,4,8",
+    reviews: results.progress.size,
+    lacking_a_skill: results.progress.count(row => cell(row, 7) != ""),
+    postponed: results.postponements.size,
+    longest_delay: delays.max() else 0,
+    lost_hints: results.lost_hints.size,
+    joins,
   }
 }
 
-fn run_import(limit: Int, options: Str) -> CommandResult {
-  run_command("decks --start {date(start)} --daily-limit {limit} --boxes 2,4,8 {options}")
+fn count_joins(cards: [Card], joins: [Join]) -> JoinCounts {
+  sent = Word.all.filter(word => end_of(joins, word) != word)
+  unused = sent.count(word => of_word(cards, word).is_empty())
+  JoinCounts { joined: sent.size - unused, unused }
 }
 
-// Returns the summary.
-fn import_decks(limit: Int, options: Str) -> Text {
-  run = run_import(limit, options)
-  expect run.exit_code == 0
-  run.stdout
-}
+fn cell(row: Str, column: Int) -> Text { row.split(',').get(column) else panic("that's a column") }
 
 fn saved_results() -> Results {
   Results {
@@ -298,12 +292,11 @@ fn saved_results() -> Results {
 
 test "all five files and the summary match the model" (cards: List<Card>, limit: Limit)
     with scenarios {
-  scenarios.run(main.main, autostart: false, () => {
-    write_decks(cards)
-    summary = import_decks(limit, "--out out")
-    expected = expected_results(cards, [], limit)
+  expected = expected_results(cards, [], limit)
+  with_files(deck_files(cards), () => {
+    run = run_import(boxes_option, start: date(start), limit: limit)
+    expect_imported(run, expected_summary(expected))
     expect saved_results() == expected
-    expect summary == expected_summary(expected).join("\n") + "\n"
   })
 }
 
@@ -313,20 +306,15 @@ test "they match it with any joins, and again when joins.csv is given back" (
   limit: Limit,
 ) with scenarios {
   joins = without_mistakes(drawn)
-  sent = Word.all.filter(word => end_of(joins, word) != word)
-  unused = sent.count(word => of_word(cards, word).is_empty())
-  scenarios.run(main.main, autostart: false, () => {
-    write_decks(cards)
-    write_file("sheet.csv", sheet_file(joins))
-    summary = import_decks(limit, "--out out --joins sheet.csv")
-    expected = expected_results(cards, joins, limit)
+  expected = expected_results(cards, joins, limit)
+  with_files(deck_files(cards) + [sheet_file(joins)], () => {
+    run = run_import("{boxes_option} --joins sheet.csv", start: date(start), limit: limit)
+    expect_imported(run, expected_summary(expected, count_joins(cards, joins)))
     expect saved_results() == expected
-    expect summary
-      == expected_summary(expected).join("\n")
-        + "\nJoined words: {sent.size - unused}\nUnused joins: {unused}\n"
 
-    expect import_decks(limit, "--out again --joins out/joins.csv") == summary
-    expect_same_files("out", "again")
+    given_back = "{boxes_option} --joins results/joins.csv"
+    expect run_import(given_back, out: "again", start: date(start), limit: limit) == run
+    expect_same_files("results", "again")
   })
 }
 
@@ -338,19 +326,18 @@ test "they match it with any lists of days off, which change no box and bring no
 ) with scenarios {
   joins = without_mistakes(drawn)
   days_off = lists.flat_map(list => list)
-  scenarios.run(main.main, autostart: false, () => {
-    write_decks(cards)
-    write_file("sheet.csv", sheet_file(joins))
-    options = "--out out --joins sheet.csv {lists.map(list => days_off_option(list)).join(" ")}"
+  with_files(deck_files(cards) + [sheet_file(joins)], () => {
+    each_list = lists.map(list => days_off_option(list)).join(" ")
+    options = "{boxes_option} --joins sheet.csv {each_list}"
+    run = run_import(options, start: date(start), limit: limit)
     if Weekday.all.all(weekday => days_off.has(:weekly(weekday))) {
-      expect run_import(limit, options).exit_code == 2
+      expect run.exit_code == 2
       return
     }
 
-    summary = import_decks(limit, options)
     expected = expected_results(cards, joins, limit, days_off)
+    expect_imported(run, expected_summary(expected, count_joins(cards, joins)))
     expect saved_results() == expected
-    expect summary.lines()[..9].join("\n") == expected_summary(expected).join("\n")
 
     for at, always_open in expected_results(cards, joins, limit).progress {
       expect cell(expected.progress[at], 4) == cell(always_open, 4)
@@ -358,8 +345,8 @@ test "they match it with any lists of days off, which change no box and bring no
     }
 
     // One list gives the same files as several.
-    expect import_decks(limit, "--out again --joins out/joins.csv {days_off_option(days_off)}")
-      == summary
-    expect_same_files("out", "again")
+    one_list = "{boxes_option} --joins results/joins.csv {days_off_option(days_off)}"
+    expect run_import(one_list, out: "again", start: date(start), limit: limit) == run
+    expect_same_files("results", "again")
   })
 }

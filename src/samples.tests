@@ -1,6 +1,5 @@
-// Short ways for tests to write their inputs, and to compare their results.
+// Short ways for tests to write their inputs.
 import time { Date }
-import server/scenarios { read_file }
 import ./days_off { DaysOff }
 import ./decks { Card }
 import ./join_sheets
@@ -25,11 +24,4 @@ pub fn cards(rows: [Str]) -> List<Card> { decks.parse(header + rows.join("\n")).
 // Each row is a word, its meaning, and its target's.
 pub fn sheet(rows: [Str]) -> Joins {
   join_sheets.parse("word,meaning,to_word,to_meaning\n" + rows.join("\n"))
-}
-
-pub fn expect_same_files(folder: Str, other: Str) {
-  for name in ["deck", "progress", "postponements", "lost_hints", "joins"] {
-    contents = read_file("{folder}/{name}.csv") else panic("that file is written")
-    expect read_file("{other}/{name}.csv") == contents
-  }
 }

@@ -2,48 +2,33 @@
 // lists, so only tests notice a cell that's changed as it's read or written.
 import csv
 import unicode
-import server/scenarios { read_file, run_command, write_file }
-import ./main
-import ./samples { expect_same_files, header }
+import server/scenarios { read_file, write_file }
+import ./harness { File, cells_of, deck, expect_same_files, run_import, with_files }
 import ./tidying { tidy }
 
 data Cells { spelling: Text, meaning: Text, hint: Text }
 
 fn quoted(cell: Str) -> Text { "\"" + cell.replace("\"", "\"\"") + "\"" }
 
-// Imports one overdue card, so that each file has a row about it, and returns the exit code.
-fn import_card(typed: Cells) -> Int {
-  write_file(
-    "decks/amy.csv",
-    header
-      + "{quoted(typed.spelling)},{quoted(typed.meaning)},recall,1,2027-03-01,{quoted(typed.hint)}",
-  )
-
-  import_with("--out out")
+// The card is overdue, so that each file has a row about it.
+fn deck_with(typed: Cells) -> File {
+  subject = "{quoted(typed.spelling)},{quoted(typed.meaning)}"
+  deck("amy", "{subject},recall,1,2027-03-01,{quoted(typed.hint)}")
 }
 
-fn import_with(options: Str) -> Int {
-  run_command("decks --start 2027-03-02 --daily-limit 1 {options}").exit_code
-}
-
-fn app_rows(file: Str) -> List<List<Text>> {
-  text = read_file("out/{file}.csv") else panic("that file is written")
-  csv.rows(text, ',')[1..]
-}
-
-fn teacher_rows(file: Str) -> List<List<Text>> {
-  app_rows(file).map(row => row.map(cell => csv.unescape_formula(cell)))
+fn unmarked_cells_of(name: Str) -> List<List<Text>> {
+  cells_of(name).map(row => row.map(cell => csv.unescape_formula(cell)))
 }
 
 fn expect_in_every_file(written: Cells) {
   subject: List<Text> = ["amy", "1", written.spelling, written.meaning]
-  expect app_rows("deck") == [["1", written.spelling, written.meaning, "1"]]
-  expect app_rows("progress") == [subject + ["1", "1", "2027-03-02", "listening reading"]]
-  expect teacher_rows("postponements")
+  expect cells_of("deck") == [["1", written.spelling, written.meaning, "1"]]
+  expect cells_of("progress") == [subject + ["1", "1", "2027-03-02", "listening reading"]]
+  expect unmarked_cells_of("postponements")
     == [subject + ["1", "2027-03-01", "2027-03-01", "2027-03-02", "1", "overdue"]]
-  expect teacher_rows("lost_hints")
+  expect unmarked_cells_of("lost_hints")
     == if written.hint.is_empty() { [] } else { [subject + ["recall", written.hint]] }
-  expect teacher_rows("joins") == [[written.spelling, written.meaning, "1", "1", "", ""]]
+  expect unmarked_cells_of("joins") == [[written.spelling, written.meaning, "1", "1", "", ""]]
 }
 
 test "awkward text arrives exactly as it was typed" with scenarios {
@@ -58,8 +43,8 @@ test "awkward text arrives exactly as it was typed" with scenarios {
   )
 
   typed = Cells { spelling: text, meaning: text, hint: "{text}\r\n\n\t second  line\u{200b}" }
-  scenarios.run(main.main, autostart: false, () => {
-    expect import_card(typed) == 0
+  with_files([deck_with(typed)], () => {
+    expect run_import(limit: 1).exit_code == 0
     expect_in_every_file(typed)
   })
 }
@@ -67,8 +52,8 @@ test "awkward text arrives exactly as it was typed" with scenarios {
 test "every file writes a meaning with ~, but a spelling and a hint keep their tildes"
     with scenarios {
   text = "{each("～", "∼", "〜")}을 보다"
-  scenarios.run(main.main, autostart: false, () => {
-    expect import_card(Cells { spelling: text, meaning: text, hint: text }) == 0
+  with_files([deck_with(Cells { spelling: text, meaning: text, hint: text })], () => {
+    expect run_import(limit: 1).exit_code == 0
     expect_in_every_file(Cells { spelling: text, meaning: "~을 보다", hint: text })
   })
 }
@@ -101,11 +86,11 @@ test "any text arrives tidied, unless it's blank or damaged" (typed: Cells) with
     or looks_like_rows(typed.spelling)
     or looks_like_rows(typed.meaning)
     or looks_like_rows(typed.hint)
-  scenarios.run(main.main, autostart: false, () => {
+  with_files([deck_with(typed)], () => {
     if written.spelling.is_empty() or written.meaning.is_empty() or is_damaged {
-      expect import_card(typed) == 1
+      expect run_import(limit: 1).exit_code == 1
     } else {
-      expect import_card(typed) == 0
+      expect run_import(limit: 1).exit_code == 0
       expect_in_every_file(written)
     }
   })
@@ -113,34 +98,35 @@ test "any text arrives tidied, unless it's blank or damaged" (typed: Cells) with
 
 // Gives back the card's own sheet, then joins the card through that sheet to a plain word, and then
 // joins a plain word to the card's text. Each import's sheet has to give the same files again.
-fn expect_sheets_round_trip(typed: Cells) {
-  if import_card(typed) != 0 { return }
-  expect_round_trip("out")
+fn expect_sheets_round_trip() {
+  if run_import(limit: 1).exit_code != 0 { return }
+  expect_round_trip("results")
 
-  shown = app_rows("joins")[0][..2].map(cell => quoted(cell)).join(",")
-  write_file("decks/ben.csv", header + "plain,보통 낱말,recall,0,,")
+  shown = cells_of("joins")[0][..2].map(cell => quoted(cell)).join(",")
+  ben = deck("ben", "plain,보통 낱말,recall,0,,")
+  write_file(ben.path, ben.contents)
   for out, row in Map.of_pairs([
     ("from", "{shown},plain,보통 낱말"),
     ("to", "plain,보통 낱말,{shown}"),
   ]) {
     write_file("sheet.csv", "word,meaning,to_word,to_meaning\n{row}")
-    expect import_with("--out {out} --joins sheet.csv") == 0
+    expect run_import("--joins sheet.csv", out: out, limit: 1).exit_code == 0
     expect read_file("{out}/deck.csv")?.lines().size == 2
     expect_round_trip(out)
   }
 }
 
 fn expect_round_trip(out: Str) {
-  expect import_with("--out {out}-again --joins {out}/joins.csv") == 0
+  expect run_import("--joins {out}/joins.csv", out: "{out}-again", limit: 1).exit_code == 0
   expect_same_files(out, "{out}-again")
 }
 
 test "a word can be joined even if its joiners follow a letter that's stored another way"
     with scenarios {
   text = each("\u{212a}\u{200d}", "x\u{301}" + "\u{1dca}\u{200d}".repeat(5))
-  scenarios.run(main.main, autostart: false, () => {
-    expect_sheets_round_trip(Cells { spelling: text, meaning: text, hint: "" })
-    expect read_file("out/deck.csv")?.contains("\u{200d}") == false
+  with_files([deck_with(Cells { spelling: text, meaning: text, hint: "" })], () => {
+    expect_sheets_round_trip()
+    expect read_file("results/deck.csv")?.contains("\u{200d}") == false
   })
 }
 
@@ -179,9 +165,9 @@ test "awkward text can be joined, and survives being given back" (
   meaning: [u8; 4],
 ) with scenarios {
   typed = Cells { spelling: awkward_text(spelling), meaning: awkward_text(meaning), hint: "" }
-  scenarios.run(main.main, autostart: false, () => expect_sheets_round_trip(typed))
+  with_files([deck_with(typed)], expect_sheets_round_trip)
 }
 
 test "any text can be joined, and survives being given back" (typed: Cells) with scenarios {
-  scenarios.run(main.main, autostart: false, () => expect_sheets_round_trip(typed))
+  with_files([deck_with(typed)], expect_sheets_round_trip)
 }
