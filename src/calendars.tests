@@ -1,4 +1,4 @@
-import ./samples { closed_on, date }
+import ./fixtures { closed_on, date }
 
 // Books each day of March 2027 in turn, and returns the days that were given.
 fn book_in_march(

@@ -1,5 +1,5 @@
 import unicode
-import ./samples { cards, sheet }
+import ./fixtures { cards, sheet }
 
 fn deck(rows: [Str]) -> Deck { Deck { cards: cards(rows), ignored_columns: [] } }
 

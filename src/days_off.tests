@@ -1,4 +1,4 @@
-import ./samples { closed_on, date }
+import ./fixtures { closed_on, date }
 
 // Returns which of the first nine days of March 2027 are off. The first is a Monday.
 fn off_in_march(text: Str) -> List<Int> {

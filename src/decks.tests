@@ -1,5 +1,5 @@
 import csv
-import ./samples { date, header }
+import ./fixtures { date, header }
 
 const lost_hangul = "meaning has ?? and no Hangul; save the original again as \"CSV UTF-8\""
 const swallowed_card = "a cell of several lines seems to hold a card; look for a stray \""

@@ -1,7 +1,7 @@
 import error
 import system { FakeDisk }
 import unix
-import ./samples { header }
+import ./fixtures { header }
 
 with Fs, Disk, FileInfo, FileControl = FakeDisk.new(), Process = unix.FakeProcess.new()
 

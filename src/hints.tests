@@ -1,4 +1,4 @@
-import ./samples { cards }
+import ./fixtures { cards }
 
 test "each different hint for a word is listed once" {
   expect collect(cards([

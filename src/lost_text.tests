@@ -1,7 +1,7 @@
 // Puts text that may have been lost in each column of a deck and of a sheet.
 import ./decks
+import ./fixtures { lost_characters, lost_to_formula }
 import ./join_sheets
-import ./samples { lost_characters, lost_to_formula }
 
 // What may be added to a cell, with what a reader sees of it.
 table Piece   | typed: Str       | seen: Str {

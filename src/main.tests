@@ -1,10 +1,10 @@
 // These tests run the real main on a simulated machine.
 import server/scenarios { check_all_or_nothing, check_concurrent, read_file, run_command }
-import ./harness {
+import ./end_to_end/harness {
   File, Summary, deck, expect_imported, expect_refused, expect_same_files, headings_of, rows_of,
   run_import, sample_decks, with_files,
 }
-import ./samples { header, lost_characters, lost_to_formula }
+import ./fixtures { header, lost_characters, lost_to_formula }
 
 test "imports the sample decks" with scenarios {
   with_files(sample_decks(), () => {

@@ -1,5 +1,5 @@
 import ./boxes { Boxes }
-import ./samples { cards, closed_on, date }
+import ./fixtures { cards, closed_on, date }
 import ./schedules { Policy }
 
 test "each review that's put off is listed with its reason, and no other is" {

@@ -1,5 +1,5 @@
 import ./decks { Deck }
-import ./samples { cards, date, sheet }
+import ./fixtures { cards, date, sheet }
 import ./schedules { Policy }
 
 // Imports one student's deck, and returns the named file.

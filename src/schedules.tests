@@ -1,4 +1,4 @@
-import ./samples { cards, date }
+import ./fixtures { cards, date }
 
 fn reviews_for(daily_limit: DailyLimit, rows: [Str]) -> List<Review> {
   boxes = Boxes.parse("1,3,7,14,30") else panic("those are boxes")

@@ -1,4 +1,4 @@
-import ./samples { cards, date }
+import ./fixtures { cards, date }
 
 test "the weakest card and the earliest date decide, even if they're different cards" {
   standings = merge(cards([

@@ -3,8 +3,8 @@
 import csv
 import unicode
 import server/scenarios { read_file, write_file }
+import ../tidying { tidy }
 import ./harness { File, cells_of, deck, expect_same_files, run_import, with_files }
-import ./tidying { tidy }
 
 data Cells { spelling: Text, meaning: Text, hint: Text }
 

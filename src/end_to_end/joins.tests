@@ -1,10 +1,10 @@
 // Gives the real main a sheet of joins, on a simulated machine.
 import server/scenarios { read_file, run_command, write_file }
+import ../fixtures { lost_to_formula }
 import ./harness {
   File, JoinCounts, Summary, deck, expect_imported, expect_refused, expect_same_files, rows_of,
   run_import, with_files,
 }
-import ./samples { lost_to_formula }
 
 fn sheet(rows: Str, path: Str = "joins.csv") -> File {
   File(path, "word,meaning,students,meanings,to_word,to_meaning\n{rows}")

@@ -1,4 +1,4 @@
-// Short ways for tests to write their inputs.
+// Short ways for tests to write their inputs, and the messages that several of them expect.
 import time { Date }
 import ./days_off { DaysOff }
 import ./decks { Card }

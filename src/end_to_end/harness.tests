@@ -2,7 +2,7 @@
 // file, so it mustn't call any of the program's code apart from main.
 import csv
 import server/scenarios { CommandResult, read_file, run_command }
-import ./main
+import ../main
 
 pub data File { path: Text, contents: Text }
 
@@ -13,8 +13,8 @@ pub fn deck(student: Str, rows: Str) -> File {
   File("decks/{student}.csv", "word,meaning,skill,interval_days,due,hint\n{rows}")
 }
 
-const minji: [u8] = embed "../sample/민지.csv"
-const junho: [u8] = embed "../sample/준호.csv"
+const minji: [u8] = embed "../../sample/민지.csv"
+const junho: [u8] = embed "../../sample/준호.csv"
 
 // The decks in sample/.
 pub fn sample_decks() -> List<File> {
