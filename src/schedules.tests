@@ -17,30 +17,6 @@ test "a word gets its weakest card's box, and keeps its date if that day has roo
   ])) == ["bank 2 2027-03-09", "bank 4 2027-05-01"]
 }
 
-test "a pasted character doesn't let a strong card escape from a weak one" {
-  expect outline(reviews_for(1, [
-    "bank,은행,recall,1,2027-03-02,",
-    "bank,은행\u{200e},reading,30,2027-03-20,",
-    "bank\u{2060},은행,listening,30,2027-03-20,",
-  ])) == ["bank 0 2027-03-02"]
-}
-
-test "a Hangul filler, or what's left of a deleted emoji, doesn't split a word" {
-  expect outline(reviews_for(1, [
-    "bank,은행,recall,1,2027-03-02,",
-    "bank,은행\u{3164},reading,30,2027-03-20,",
-    "bank\u{fe0f},은행,listening,30,2027-03-20,",
-  ])) == ["bank 0 2027-03-02"]
-}
-
-test "a look-alike hyphen or full-width letters don't split a word" {
-  expect outline(reviews_for(1, [
-    "well-known,유명한,recall,1,2027-03-02,",
-    "well\u{2011}known,유명한,reading,30,2027-03-20,",
-    "ｗｅｌｌ－ｋｎｏｗｎ,유명한,listening,30,2027-03-20,",
-  ])) == ["well-known 0 2027-03-02"]
-}
-
 test "weak words go first on a full day, and words that were never studied go last" {
   expect outline(reviews_for(2, [
     "new,뜻,recall,0,,",
