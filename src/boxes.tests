@@ -5,6 +5,6 @@ test "an interval is rounded down to a box, or up to the first" {
     == [0, 0, 0, 0, 1, 1, 2, 2]
 }
 
-test "intervals have to be whole days that rise" {
+test "the boxes' intervals have to be whole days that rise" {
   expect Boxes.parse(each("", "0,1", "-1", "1,1", "3,1", "1,,3", "1,", "1.5", "week")) is none
 }

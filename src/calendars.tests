@@ -19,7 +19,7 @@ test "a full day spills over into the next day with room" {
   expect book_in_march(1, [3, 5, 2, 2, 2, 3, 1, 20]) == [3, 5, 2, 4, 6, 7, 1, 20]
 }
 
-test "a day off spills over too, and takes no reviews" {
+test "a day off takes no reviews, and spills over into the next day with room" {
   expect book_in_march(2, [5, 5, 5, 7, 6, 6, 9], closed_on("sat,sun,2027-03-09"))
     == [5, 5, 8, 8, 10, 10, 11]
 }

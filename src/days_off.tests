@@ -14,12 +14,12 @@ test "a weekday is off every week, and a date once" {
   expect off_in_march("mon,tue,wed,thu,fri,sun,sun,MON") == [1, 2, 3, 4, 5, 7, 8, 9]
 }
 
-test "case, spaces, order and repeats make no difference" {
+test "case, spaces, order and repeats make no difference to a list of days off" {
   expect "{closed_on("SUN, 2027-02-09,Sat ,2027-02-08,sun,\u{3000}2027-02-09\u{a0},2027-02-06")}"
     == "sat,sun,2027-02-08,2027-02-09"
 }
 
-test "an empty item, another name, an impossible date or the whole week is refused" {
+test "days off can't have an empty item, an unknown name, an impossible date or every weekday" {
   expect DaysOff.parse(each("", " ", ",", "sat,", ",sat", "sat,,sun", "sat, ,sun")) is none
   expect DaysOff.parse(each("saturday", "sa", "토", "6", "sat sun", "sat-sun", "ſat")) is none
   expect DaysOff.parse(each("sat,2027-02-29", "2027-13-01", "2027-5-5", "20270505")) is none
@@ -30,7 +30,7 @@ test "an empty item, another name, an impossible date or the whole week is refus
 type Weekday = Int where 1 <= it <= 7
 type Offset = Int where 0 <= it <= 30
 
-test "counting agrees with going through the days" (
+test "counting the days off agrees with going through the days" (
   weekdays: List<Weekday>,
   offsets: List<Offset>,
   from: Offset,

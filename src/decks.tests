@@ -213,7 +213,7 @@ test "stray quotes in any column never swallow a card unnoticed" (
     == "line {quotes.first_row + 1}: {swallowed_card}"
 }
 
-test "a stray quote in the headings doesn't swallow cards either" {
+test "a stray quote in the headings never swallows a card unnoticed" {
   expect refusal(header.trim() + ",\"note\npear,배,recall,0,,,about 12\"")
     == "line 1: {swallowed_card}"
 }
@@ -225,7 +225,7 @@ test "a line looks like a card whatever its case, its spaces and the size of its
     == "line 4: {swallowed_card}"
 }
 
-test "other cells of several lines are valid, and so is any cell of one line" {
+test "a cell is valid if it has just one line, or no line that looks like a card" {
   hint = each(
     "weak at\nlistening, reading",
     "listening,\n12",

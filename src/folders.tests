@@ -88,7 +88,7 @@ test "a deck is imported or named in a refusal, and only other hidden files are 
   expect is_skipped or prefix is :plain
 }
 
-test "a hidden deck with no name is refused too" {
+test "a hidden deck with no name is refused" {
   put(each(".csv", ".csv.icloud"), header)
   expect read_decks("decks") fails InvalidFiles { .. }
 }

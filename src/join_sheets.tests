@@ -26,7 +26,7 @@ test "a blank to_word or to_meaning stands for the row's own" {
   expect_only_join(header + "colour,색,color,{blank}", Word("colour", "색"), Word("color", "색"))
 }
 
-test "words match as in decks" {
+test "words match in a sheet as they do in decks" {
   expect parse(header + "Don’t  go,～가지 마,don't go,~가지\u{a0}마\u{200b}").ends.is_empty()
 }
 
@@ -49,7 +49,7 @@ test "an apostrophe that isn't a mark is kept" {
 
 test "a sheet may have no rows" { expect parse(header).ends.is_empty() }
 
-test "a file that isn't such a sheet is refused" {
+test "a sheet is refused for wrong columns, bad CSV or another encoding" {
   expect refusal("word,meaning,to_word\n") == "the first row lacks these columns: to_meaning"
   expect refusal("To_Word," + header) == "line 1: two columns have the same name"
   expect refusal(header + "a,뜻,b")
@@ -65,7 +65,7 @@ test "a blank word or meaning is refused, even in a row that joins nothing" {
   expect refusal(header + "\na, ,{target}") == "line 3: meaning can't be blank"
 }
 
-test "any cell of several lines is refused" {
+test "any cell of several lines in a sheet is refused" {
   problem = "a cell has several lines; remove the line break, or look for a stray \""
   cell = "\"x{each("\n", "\r\n", "\r")}y\""
   var row: List<Text> = ["a", "뜻", "b", "말", "note"]
@@ -74,7 +74,7 @@ test "any cell of several lines is refused" {
   expect refusal("{header.trim()},{cell}\n") == "line 1: {problem}"
 }
 
-test "Hangul that was saved as question marks is refused in either meaning" {
+test "Hangul that was saved as question marks is refused in a sheet's meaning or to_meaning" {
   problem = "has ?? and no Hangul; save the original again as \"CSV UTF-8\""
   lost = each("??", "v. ???", "～??", "∼??", "〜??", "'1??")
   expect refusal(header + "a,{lost},,") == "line 2: meaning {problem}"

@@ -51,7 +51,7 @@ fn walk(sent: [(Letter, Letter)], start: Letter) -> Letter {
   at
 }
 
-test "any rows are followed to the end, or refused for a mistake that's really there" (
+test "any joins are followed to the end, or refused for a mistake that's really there" (
   drawn: List<(Letter, Letter)>,
   has_one_row_each: Bool,
 ) {

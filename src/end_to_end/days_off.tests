@@ -1,10 +1,10 @@
-// Gives the real main a list of days off, on a simulated machine.
+// Gives the command lists of days off.
 import server/scenarios
 import ./harness {
   File, JoinCounts, Summary, deck, expect_imported, expect_refused, rows_of, run_import, with_files,
 }
 
-test "a weekend's reviews move to Monday, but only with the option" with scenarios {
+test "a weekend's reviews move to Monday, but only with --days-off" with scenarios {
   mina = """
     ant,개미,recall,8,2027-03-05,
     bee,벌,recall,8,2027-03-06,
@@ -97,7 +97,7 @@ const wrong_list =
   "--days-off must be weekdays or dates, such as sat,sun,2027-05-05, and leave a weekday open"
     + " (see --help)"
 
-test "a wrong list is refused, and nothing is written" with scenarios {
+test "a wrong list of days off is refused, and nothing is written" with scenarios {
   list = each("mon,tue,wed,thu,fri,sat,SUN", "sat,2027-02-29", "sat,,sun", "", " ", "weekend")
   with_files([deck("Mina", "ant,개미,recall,8,2027-03-05,\n")], () => {
     expect_refused(run_import("--days-off '{list}'"), 2, [wrong_list])
@@ -111,7 +111,7 @@ test "a review with no open day left in the calendar is refused" with scenarios 
   })
 }
 
-test "a second list adds to the first" with scenarios {
+test "a second list of days off adds to the first" with scenarios {
   mina = "ant,개미,recall,8,2027-03-06,\nbee,벌,recall,90,2027-05-05,\n"
   with_files([deck("Mina", mina)], () => {
     expect_imported(run_import("--days-off sat,sun --days-off 2027-05-05"), Summary {
@@ -129,7 +129,7 @@ test "a second list adds to the first" with scenarios {
   })
 }
 
-test "several lists are refused as one would be" with scenarios {
+test "several lists of days off are refused as one would be" with scenarios {
   (first, second) = each(("nope", "sat"), ("sat", ""), ("mon,tue,wed,thu,fri", "sat,sun"))
   with_files([deck("Mina", "ant,개미,recall,8,2027-03-06,\n")], () => {
     expect_refused(run_import("--days-off '{first}' --days-off '{second}'"), 2, [wrong_list])

@@ -1,4 +1,4 @@
-// Gives the real main a sheet of joins, on a simulated machine.
+// Gives the command a sheet of joins.
 import server/scenarios { read_file, run_command, write_file }
 import ../fixtures { lost_to_formula }
 import ./harness {

@@ -113,7 +113,7 @@ fn end_of(joins: [Join], word: Word) -> Word {
   end_of(joins, join.target)
 }
 
-// Leaves out each row that would give a word a second target or close a loop. joins.tests has
+// Leaves out each row that would give a word a second target or close a loop. src/joins.tests has
 // those.
 fn without_mistakes(drawn: [Join]) -> List<Join> {
   var joins = List<Join>()
@@ -300,7 +300,7 @@ test "all five files and the summary match the model" (cards: List<Card>, limit:
   })
 }
 
-test "they match it with any joins, and again when joins.csv is given back" (
+test "the results match the model with any joins, and again when joins.csv is given back" (
   cards: List<Card>,
   drawn: List<Join>,
   limit: Limit,
@@ -318,7 +318,7 @@ test "they match it with any joins, and again when joins.csv is given back" (
   })
 }
 
-test "they match it with any lists of days off, which change no box and bring nothing forward" (
+test "the results match the model with any days off, which change no box and bring nothing forward" (
   cards: List<Card>,
   drawn: List<Join>,
   limit: Limit,

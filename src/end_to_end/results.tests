@@ -6,7 +6,7 @@ import ./harness {
   sample_decks, with_files,
 }
 
-test "imports the sample decks" with scenarios {
+test "the sample decks give the expected summary and progress" with scenarios {
   with_files(sample_decks(), () => {
     expect_imported(run_import(limit: 2), Summary {
       students: 2,

@@ -72,7 +72,7 @@ test "look-alike tildes and apostrophes, or a pasted U+FFFC, don't split a word"
   })
 }
 
-test "a joiner or a selector doesn't split a word, but one inside an emoji counts" with scenarios {
+test "a joiner doesn't split a word, but one inside an emoji counts" with scenarios {
   rows = """
     goin’\u{fe0f},가는,reading,30,2027-03-20,
     goin'\u{fe0f},가는,recall,1,2027-03-03,
