@@ -16,6 +16,13 @@ test "nothing is written unless every deck can be imported" with scenarios {
   })
 }
 
+test "a deck whose hint column is misnamed is refused, so its hints aren't lost" with scenarios {
+  mina = "word,meaning,skill,interval_days,due,hints\nant,개미,recall,8,2027-03-05,tiny\n"
+  with_files([deck("Jun", "ant,개미,recall,8,2027-03-05,\n"), File("decks/Mina.csv", mina)], () => {
+    expect_refused(run_import(), 1, ["Mina.csv: the first row lacks these columns: hint"])
+  })
+}
+
 test "a deck whose Hangul was saved as question marks is refused" with scenarios {
   mina = "bat,??,recall,40,2027-03-20,\nbat,??,recall,1,2027-03-02,\n"
   with_files([deck("Jun", "ant,개미,recall,8,2027-03-05,\n"), deck("Mina", mina)], () => {

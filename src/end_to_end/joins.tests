@@ -119,6 +119,28 @@ test "a sheet from Excel is read, and the new one can be given back" with scenar
   })
 }
 
+test "a sheet names a word that begins with an apostrophe by typing two" with scenarios {
+  mina = """
+    '90s,90년대,recall,8,2027-03-05,
+    90s,90년대,recall,8,2027-03-05,
+    nineties,90년대,reading,3,2027-03-04,
+    error,#name?,recall,0,,
+
+    """
+
+  given = "word,meaning,to_word,to_meaning\n''90s,'90년대,nineties,\n'90s,90년대,90S,\n"
+  with_files([deck("Mina", mina), File("joins.csv", given)], () => {
+    expect_imported(run_import("--joins joins.csv"), Summary {
+      words: 3,
+      reviews: 3,
+      lacking_a_skill: 3,
+      joins: JoinCounts { joined: 1, unused: 0 },
+    })
+
+    expect rows_of("deck") == ["1,90s,90년대,1", "2,error,#name?,1", "3,nineties,90년대,1"]
+  })
+}
+
 const banks = """
   bank,은행,recall,8,2027-03-05,
   bank,둑,recall,1,2027-03-02,

@@ -68,3 +68,34 @@ test "reviews that don't fit in the calendar are refused" with scenarios {
     expect_refused(run, 1, ["민지: the reviews would run past 9999-12-31"])
   })
 }
+
+test "a student with no cards is counted, and the last --boxes is used with days off"
+    with scenarios {
+  mina = """
+    ant,개미,recall,1,2027-03-05,
+    bee,벌,recall,4,2027-03-05,
+    cat,고양이,recall,12,2027-03-06,
+    dog,개,recall,5,2027-03-08,
+
+    """
+
+  with_files([deck("Jun", ""), deck("Mina", mina)], () => {
+    run = run_import("--boxes 1,2 --boxes 2,5,10 --days-off sat,sun", start: "2027-03-05", limit: 1)
+    expect_imported(run, Summary {
+      students: 2,
+      words: 4,
+      boxes: "2,5,10",
+      reviews: 4,
+      lacking_a_skill: 4,
+      postponed: 3,
+      longest_delay: 4,
+    })
+
+    expect rows_of("progress") == [
+      "Mina,1,ant,개미,1,2,2027-03-05,listening reading",
+      "Mina,2,bee,벌,1,2,2027-03-08,listening reading",
+      "Mina,3,cat,고양이,3,10,2027-03-10,listening reading",
+      "Mina,4,dog,개,2,5,2027-03-09,listening reading",
+    ]
+  })
+}

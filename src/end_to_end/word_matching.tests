@@ -129,3 +129,31 @@ test "the Hangul filler U+1160 is a space" with scenarios {
     ]
   })
 }
+
+test "case, and a joiner after a digit or a Greek letter, count only in a meaning" with scenarios {
+  rows = """
+    1\u{fe0f}\u{20e3},하나,reading,30,2027-03-20,key
+    1\u{20e3},하나,recall,1,2027-03-03,key
+    one,1\u{fe0f}\u{20e3},recall,8,2027-03-05,
+    one,1\u{20e3},recall,8,2027-03-05,
+    short i,\u{439}\u{200d},recall,8,2027-03-05,
+    short i,\u{438}\u{306}\u{200d},reading,8,2027-03-05,
+    short i,\u{439},recall,8,2027-03-05,
+    \u{3bc}\u{200d}m,미크론,listening,8,2027-03-05,
+    \u{b5}m,미크론,reading,8,2027-03-05,
+    \u{3bc}m,미크론,recall,8,2027-03-05,
+    Turkey,Turkey,recall,8,2027-03-05,
+    turkey,turkey,recall,8,2027-03-05,
+
+    """
+
+  with_files([deck("Mina", rows)], () => {
+    expect_imported(run_import(), Summary {
+      words: 8,
+      shared_spellings: 3,
+      reviews: 8,
+      lacking_a_skill: 7,
+      lost_hints: 1,
+    })
+  })
+}
