@@ -1,9 +1,9 @@
 // Reads one student's old deck, which is a CSV file with a row for each card.
 import time { Date }
 import unicode
-import ./joiners
 import ./tables { Row }
 import ./tidying { tidy }
+import ./word_cells
 import ./words { Word }
 
 pub type Skill = listening | reading | recall
@@ -54,8 +54,7 @@ fn is_whole_number(text: Str) -> Bool {
 }
 
 fn parse_card(row: Row) -> Card {
-  spelling = tidy(row.cell("word"))
-  word = parse_word(row, spelling, row.cell("meaning"))
+  (word, spelling) = word_cells.parse(row, :own, row.cell("word"), row.cell("meaning"))
   skill = parse_skill(row.cell("skill"))
     else fail row.invalid("skill must be listening, reading or recall")
   earned_days = parse_days(row.cell("interval_days"))
@@ -77,40 +76,6 @@ fn parse_card(row: Row) -> Card {
     due,
     hint: if tidy(hint).is_empty() { "" } else { hint },
   }
-}
-
-// Refuses a word that's blank or damaged. The spelling has to be tidy already. The prefix is what
-// comes before "word" and "meaning" in the names of their columns.
-pub fn parse_word(row: Row, spelling: Str, meaning: Str, prefix: Str = "") -> Word {
-  word = Word(spelling, meaning)
-  if text_problem(spelling) is some(problem) { fail row.invalid("{prefix}word {problem}") }
-  if text_problem(word.meaning) is some(problem) { fail row.invalid("{prefix}meaning {problem}") }
-  if word.meaning.contains("??") and word.meaning.is_ascii() {
-    fail row.invalid(
-      "{prefix}meaning has ?? and no Hangul; save the original again as \"CSV UTF-8\""
-    )
-  }
-
-  word
-}
-
-// A spreadsheet takes text such as -able for a formula, and saves its error in place of the text.
-fn text_problem(tidy_text: Str) -> Text? {
-  if tidy_text.is_empty() {
-    "can't be blank"
-  } else if tidy_text.contains("\u{fffd}") {
-    "has \u{fffd} where text was lost; type it again, and save the file as \"CSV UTF-8\""
-  } else if is_formula_error(tidy_text) {
-    "is a spreadsheet's #NAME? error; format the cell as text, and type it again"
-  } else {
-    none
-  }
-}
-
-fn is_formula_error(tidy_text: Str) -> Bool {
-  // Tidy text never begins with a joiner, so this saves nearly all text from being copied.
-  if not tidy_text.starts_with("#") { return false }
-  tidy_text.chars.filter(c => not joiners.is_joiner(c)) == "#NAME?".char_list()
 }
 
 fn parse_skill(text: Str) -> Skill? { Skill.from_name(text.lower_ascii()) }

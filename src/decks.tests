@@ -1,7 +1,6 @@
 import csv
 import ./fixtures { date, header }
 
-const lost_hangul = "meaning has ?? and no Hangul; save the original again as \"CSV UTF-8\""
 const swallowed_card = "a cell of several lines seems to hold a card; look for a stray \""
 
 fn refusal(deck: [u8]) -> Text {
@@ -143,46 +142,6 @@ test "a deck with a missing column is refused" {
 test "a deck in Korean Windows's own encoding is refused" {
   expect refusal(concat([header, "pear,", [0xb9, 0xe8], ",recall,0,,"]))
     == "it isn't UTF-8; in Excel, save it as \"CSV UTF-8\""
-}
-
-// What a meaning is made of, with what a reader sees of it.
-table Part  | typed: Str       | seen: Str {
-  syllable  | "박"             | "박"
-  accented  | "é"              | "é"
-  tilde     | "～"             | "~"
-  label     | "v."             | "v."
-  question  | "?"              | "?"
-  space     | "\u{a0}\u{3000}" | " "
-  invisible | "\u{200b}"       | ""
-}
-
-// An encoding that lacks a character saves a question mark in its place.
-data SavedPart { part: Part, is_lost: Bool }
-
-test "a meaning is refused exactly when ?? is all that shows of its Hangul" (
-  parts: List<SavedPart>,
-) {
-  var meaning = "a", seen = "a"
-  for saved in parts {
-    part: Part = if saved.is_lost { :question } else { saved.part }
-    meaning.add(part.typed)
-    seen.add(part.seen)
-  }
-
-  expect refusal(header + "what?,뭐,recall,0,,??\nwhat??,{meaning},recall,0,,")
-    == if seen.is_ascii() and seen.contains("??") { "line 3: {lost_hangul}" } else { "accepted" }
-}
-
-test "question marks are refused beside a label or spaces, but not alone or beside Hangul" {
-  expect refusal(header + "bat,{each("v. ???", "?\u{200e}?", "??\u{3000}?\u{feff}")},recall,0,,")
-    == "line 2: {lost_hangul}"
-  expect refusal(header + "what,{each("?", "? ?", "뭐라고??", "～을??")},recall,0,,??")
-    == "accepted"
-}
-
-test "question marks are refused beside a tilde of any shape" {
-  expect refusal(header + "look at,{each("~", "～", "∼", "〜")}? ??,recall,0,,")
-    == "line 2: {lost_hangul}"
 }
 
 type Column = Int where 0 <= it < 7

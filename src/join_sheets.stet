@@ -1,9 +1,9 @@
 // Reads the sheet of joins that a teacher gives back.
 import csv
-import ./decks
 import ./joins { Join, Joins }
 import ./tables { Row }
 import ./tidying { tidy }
+import ./word_cells
 
 const columns: List<Text> = ["word", "meaning", "to_word", "to_meaning"]
 
@@ -26,23 +26,18 @@ fn cell_problem(cell: Str) -> Text? {
 }
 
 fn parse_join(row: Row) -> Join {
-  spelling = text_in(row, "word") else ""
-  meaning = text_in(row, "meaning") else ""
-  target_spelling = text_in(row, "to_word") else spelling
-  target_meaning = text_in(row, "to_meaning") else meaning
-  Join {
-    line: row.line,
-    word: decks.parse_word(row, spelling, meaning),
-    spelling,
-    target: decks.parse_word(row, target_spelling, target_meaning, prefix: "to_"),
-    target_spelling,
-  }
+  own_spelling = text_in(row, "word") else ""
+  own_meaning = text_in(row, "meaning") else ""
+  to_spelling = text_in(row, "to_word") else own_spelling
+  to_meaning = text_in(row, "to_meaning") else own_meaning
+  (word, spelling) = word_cells.parse(row, :own, own_spelling, own_meaning)
+  (target, target_spelling) = word_cells.parse(row, :target, to_spelling, to_meaning)
+  Join { line: row.line, word, spelling, target, target_spelling }
 }
 
 // Returns the cell without the marks that keep a spreadsheet from changing it, or none if it's
-// blank. It's tidied first too, since an invisible character could hide a mark.
+// blank. It's tidied first, since an invisible character could hide a mark.
 fn text_in(row: Row, column: Str) -> Text? {
-  unmarked = csv.unescape_formula(tidy(row.cell(column)))
-  text = tidy(unmarked)
+  text = csv.unescape_formula(tidy(row.cell(column)))
   if text.is_empty() { none } else { text }
 }

@@ -74,14 +74,6 @@ test "any cell of several lines in a sheet is refused" {
   expect refusal("{header.trim()},{cell}\n") == "line 1: {problem}"
 }
 
-test "Hangul that was saved as question marks is refused in a sheet's meaning or to_meaning" {
-  problem = "has ?? and no Hangul; save the original again as \"CSV UTF-8\""
-  lost = each("??", "v. ???", "～??", "∼??", "〜??", "'1??")
-  expect refusal(header + "a,{lost},,") == "line 2: meaning {problem}"
-  expect refusal(header + "a,뜻,,{lost}") == "line 2: to_meaning {problem}"
-  expect refusal(header + "what??,뭐라고??,why??,?") == "accepted"
-}
-
 test "two targets and a loop are refused with a line" {
   expect refusal(header + "bank,제방,,둑\n\nBank,제방,,은행")
     == "line 4: line 2 sends the same word to a different target"

@@ -1,6 +1,6 @@
 // Gives the command decks that are damaged, or only look it.
 import server/scenarios
-import ../fixtures { header, lost_characters, lost_to_formula }
+import ../fixtures { header, lost_characters, lost_hangul, lost_to_formula }
 import ./harness {
   File, Summary, deck, expect_imported, expect_refused, rows_of, run_import, sample_decks,
   with_files,
@@ -26,9 +26,7 @@ test "a deck whose hint column is misnamed is refused, so its hints aren't lost"
 test "a deck whose Hangul was saved as question marks is refused" with scenarios {
   mina = "bat,??,recall,40,2027-03-20,\nbat,??,recall,1,2027-03-02,\n"
   with_files([deck("Jun", "ant,개미,recall,8,2027-03-05,\n"), deck("Mina", mina)], () => {
-    expect_refused(run_import(), 1, [
-      "Mina.csv: line 2: meaning has ?? and no Hangul; save the original again as \"CSV UTF-8\"",
-    ])
+    expect_refused(run_import(), 1, ["Mina.csv: line 2: meaning {lost_hangul}"])
   })
 }
 

@@ -1,6 +1,6 @@
 // Gives the command a sheet of joins.
 import server/scenarios { read_file, run_command, write_file }
-import ../fixtures { lost_to_formula }
+import ../fixtures { lost_hangul, lost_to_formula }
 import ./harness {
   File, JoinCounts, Summary, deck, expect_imported, expect_refused, expect_same_files, rows_of,
   run_import, with_files,
@@ -158,10 +158,7 @@ test "a sheet with a mistake is refused, and nothing is written" with scenarios 
       "bank,제방,,,,둑\nBank,제방,,,,은행\n",
       "line 3: line 2 sends the same word to a different target",
     ),
-    (
-      "bank,둑,,,,??\nbank,은행,,,,??\n",
-      "line 2: to_meaning has ?? and no Hangul; save the original again as \"CSV UTF-8\"",
-    ),
+    ("bank,둑,,,,??\nbank,은행,,,,??\n", "line 2: to_meaning {lost_hangul}"),
     ("able,~할 수 있는,,,#NAME?,\n", "line 2: to_word {lost_to_formula}"),
   )
 
