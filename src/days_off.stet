@@ -24,8 +24,12 @@ pub DaysOff is Shown {
   }
 }
 
+// A wrong item and a week with no open day are refused in the same words.
+pub const days_off_rule: Literal =
+  "must be weekdays or dates, such as sat,sun,2027-05-05, and leave a weekday open"
+
 pub DaysOff is FromText {
-  misfit = "must be weekdays or dates, such as sat,sun,2027-05-05, and leave a weekday open"
+  misfit = days_off_rule
   fn read(text: Str) -> DaysOff? { DaysOff.parse(text) }
 }
 
@@ -35,8 +39,7 @@ pub fn DaysOff.empty() -> DaysOff {
   DaysOff { weekdays: [], dates: [] }
 }
 
-// Reads a list such as "sat,sun,2027-05-05". Returns none if it has anything else, or the whole
-// week.
+// Reads a list such as "sat,sun,2027-05-05". Returns none if it has anything else.
 pub fn DaysOff.parse(text: Str) -> DaysOff? {
   var weekdays = List<Int>(), dates = List<Date>()
   for part in text.split(',') {
@@ -48,8 +51,7 @@ pub fn DaysOff.parse(text: Str) -> DaysOff? {
     }
   }
 
-  days_off = DaysOff(weekdays, dates)
-  if days_off.leaves_a_weekday_open() { days_off } else { none }
+  DaysOff(weekdays, dates)
 }
 
 pub fn DaysOff.union(lists: [DaysOff]) -> DaysOff {

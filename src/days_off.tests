@@ -19,12 +19,15 @@ test "case, spaces, order and repeats make no difference to a list of days off" 
     == "sat,sun,2027-02-08,2027-02-09"
 }
 
-test "days off can't have an empty item, an unknown name, an impossible date or every weekday" {
+test "days off can't have an empty item, an unknown name or an impossible date" {
   expect DaysOff.parse(each("", " ", ",", "sat,", ",sat", "sat,,sun", "sat, ,sun")) is none
   expect DaysOff.parse(each("saturday", "sa", "토", "6", "sat sun", "sat-sun", "ſat")) is none
   expect DaysOff.parse(each("sat,2027-02-29", "2027-13-01", "2027-5-5", "20270505")) is none
-  expect DaysOff.parse(each("mon,tue,wed,thu,fri,sat,SUN", "sun,sat,fri,thu,wed,tue,mon,mon"))
-    is none
+}
+
+test "all seven weekdays leave none open, in any case or order" {
+  week = each("mon,tue,wed,thu,fri,sat,SUN", "sun,sat,fri,thu,wed,tue,mon,mon")
+  expect not closed_on(week).leaves_a_weekday_open()
 }
 
 type Weekday = Int where 1 <= it <= 7
@@ -39,12 +42,9 @@ test "counting the days off agrees with going through the days" (
   first = date(each("0000-01-01", "1969-12-15", "2028-02-15", "9999-12-01"))
   days = first.through(first.plus_days(30) else panic("that's a date"))
   items = weekdays.map(weekday => weekday_names[weekday - 1]) + offsets.map(at => "{days[at]}")
-  if Set.of(weekdays).size == 7 {
-    expect DaysOff.parse(items.join(",")) is none
-    return
-  }
-
   days_off = if items.is_empty() { DaysOff.empty() } else { closed_on(items.join(",")) }
+  expect days_off.leaves_a_weekday_open() == (Set.of(weekdays).size < 7)
+
   are_off = days.map(day => weekdays.has(day.weekday()) or offsets.any(at => days[at] == day))
   expect days.map(day => days_off.has(day)) == are_off
 

@@ -1,10 +1,9 @@
 import cli
 import io
 import system
-import time { Date }
-import ./boxes { Boxes }
-import ./calendars { DailyLimit, OutOfDays }
+import ./calendars { OutOfDays }
 import ./class_decks { ClassDeck }
+import ./command_line { Options }
 import ./days_off { DaysOff }
 import ./folders { StudentDeck }
 import ./joins { Joins }
@@ -13,30 +12,6 @@ import ./schedules { Policy }
 import ./students { Student }
 import ./summaries
 import ./tables { InvalidTable }
-
-// Moves students' personal flashcard decks into one class deck with fixed review boxes.
-data Options {
-  decks: cli.File,          // a folder with a STUDENT.csv for each student
-  out: cli.File,            // the folder to create for the results
-  start: Date,              // the first day of reviews in the class app, as YYYY-MM-DD
-  daily_limit: DailyLimit,  // the most imported reviews that a student gets on one day
-  // each box's interval in days
-  boxes: Boxes = Boxes.parse("1,3,7,14,30") else panic("those are boxes"),
-  joins: cli.File?,         // an earlier import's joins.csv, with to_word or to_meaning filled in
-  days_off: List<DaysOff>,  // weekdays and dates with no reviews, such as sat,sun,2027-05-05
-}
-  where DaysOff.union(days_off).leaves_a_weekday_open(),
-    "--days-off must be weekdays or dates, such as sat,sun,2027-05-05, and leave a weekday open"
-
-Options is cli.Cli {
-  decks as "DECKS",
-  out as "--out FOLDER",
-  start as "--start DATE",
-  daily_limit as "--daily-limit N",
-  boxes as "--boxes DAYS",
-  joins as "--joins FILE",
-  days_off as "--days-off DAYS"
-}
 
 type Failure = invalid_input(List<Text>) | cannot_start(Text) | cannot_save(Text)
 
@@ -51,13 +26,7 @@ claim never uses files except [
 claim never uses folders.save_new except [run]
 
 fn main() -> u8 {
-  options = cli.read<Options>("classboxes") catch e { return cli.report(e) }
-  if count_sheets() > 1 {
-    return cli.report(
-      cli.invalid("classboxes", "--joins: give only one sheet, with all the joins in it")
-    )
-  }
-
+  options = command_line.read() catch e { return cli.report(e) }
   summary = run(options) catch failure {
     return match failure {
       :invalid_input(problems) => report(1, problems)
@@ -68,14 +37,6 @@ fn main() -> u8 {
 
   Console.print(summary)
   0
-}
-
-// cli keeps only an option's last value, unless it's a List, which --help says can be repeated. It
-// never takes an argument that begins with -- for a value, so each of these is the option itself.
-fn count_sheets() -> Int {
-  args = Env.args()
-  options_end = args.find_where(arg => arg == "--") else args.size
-  args[..options_end].count(arg => arg == "--joins" or arg.starts_with("--joins="))
 }
 
 fn run(options: Options) -> Text {
