@@ -5,7 +5,7 @@ import ./calendars { OutOfDays }
 import ./class_decks { ClassDeck }
 import ./command_line { Options }
 import ./days_off { DaysOff }
-import ./folders { StudentDeck }
+import ./folders { InvalidFiles, StudentDeck }
 import ./joins { Joins }
 import ./reports
 import ./schedules { Policy }
@@ -13,7 +13,8 @@ import ./students { Student }
 import ./summaries
 import ./tables { InvalidTable }
 
-type Failure = invalid_input(List<Text>) | cannot_start(Text) | cannot_save(Text)
+data CannotStart { message: Text }
+data CannotSave { message: Text }
 
 // Files are only written by `run`, whose claims say what and where.
 claim never uses files except [
@@ -29,9 +30,11 @@ fn main() -> u8 {
   options = command_line.read() catch e { return cli.report(e) }
   summary = run(options) catch failure {
     return match failure {
-      :invalid_input(problems) => report(1, problems)
-      :cannot_start(message) => report(2, [message])
-      :cannot_save(message) => report(3, [message])
+      InvalidFiles(invalid) => report(1, invalid.problems)
+      CannotStart(refusal) => report(2, [refusal.message])
+      // Saving has a failure of its own, so this is about the input.
+      io.Error(problem) => report(2, ["{problem.unquoted()}"])
+      CannotSave(refusal) => report(3, [refusal.message])
     }
   }
 
@@ -81,24 +84,27 @@ fn run(options: Options) -> Text {
     days_off: DaysOff.union(options.days_off),
   }
 
+  check_out_folder(options)
   (old_decks, joins) = read_inputs(options)
   deck = ClassDeck(old_decks.map(old_deck => old_deck.deck), joins)
 
   var imported = List<Student>()
-  for old_deck in old_decks {
+  for at, old_deck in old_decks {
+    invariant are_imported(old_decks[..at], joins, imported, options)
+
     student = Student(
       old_deck.student,
       joins.apply(old_deck.deck.cards),
       policy,
     ) catch OutOfDays(_) {
-      fail Failure.invalid_input(["{old_deck.student}: the reviews would run past 9999-12-31"])
+      fail InvalidFiles { problems: ["{old_deck.student}: the reviews would run past 9999-12-31"] }
     }
 
     imported.push(student)
   }
 
   folders.save_new(options.out.path(), reports.files(deck, imported, policy.boxes)) catch e {
-    fail Failure.cannot_save(e.operator_message())
+    fail CannotSave { message: e.operator_message() }
   }
 
   summaries.summarize(old_decks, deck, imported, policy.boxes, has_sheet: options.joins is not none)
@@ -122,33 +128,33 @@ spec fn are_imported(
   }
 }
 
+fn check_out_folder(options: Options) {
+  if io.is_within(options.out.path(), options.decks.path()) {
+    fail CannotStart { message: "--out can't be inside the folder of old decks" }
+  }
+}
+
 // A mistake in the sheet is reported with any in the decks, so a teacher can mend them all at once.
 fn read_inputs(options: Options) -> (List<StudentDeck>, Joins) {
-  {
-    if io.is_within(options.out.path(), options.decks.path()) {
-      fail Failure.cannot_start("--out can't be inside the folder of old decks")
+  old_decks = folders.read_decks(options.decks.path()) catch InvalidFiles(in_decks) {
+    _ = read_sheet(options) catch InvalidFiles(in_sheet) {
+      fail InvalidFiles { problems: in_decks.problems + in_sheet.problems }
     }
 
-    var problems = List<Text>(), joins = Joins.empty()
-    old_decks = folders.read_decks(options.decks.path()) catch folders.InvalidFiles(invalid) {
-      problems = invalid.problems
-      []
-    }
+    fail in_decks
+  }
 
-    if old_decks.is_empty() and problems.is_empty() {
-      fail Failure.cannot_start("{options.decks.text()}: it has no decks")
-    }
+  if old_decks.is_empty() {
+    fail CannotStart { message: "{options.decks.text()}: it has no decks" }
+  }
 
-    if options.joins is some(sheet) {
-      joins = folders.read_joins(sheet.path()) catch InvalidTable(invalid) {
-        fail Failure.invalid_input(problems + ["{sheet.text()}: {invalid.message}"])
-      }
-    }
+  (old_decks, read_sheet(options))
+}
 
-    if not problems.is_empty() { fail Failure.invalid_input(problems) }
-    (old_decks, joins)
-  } catch io.Error(problem) {
-    fail Failure.cannot_start("{problem.unquoted()}")
+fn read_sheet(options: Options) -> Joins {
+  sheet = options.joins else return Joins.empty()
+  folders.read_joins(sheet.path()) catch InvalidTable(invalid) {
+    fail InvalidFiles { problems: ["{sheet.text()}: {invalid.message}"] }
   }
 }
 

@@ -179,9 +179,15 @@ test "a deck's mistake is reported whether or not the sheet has one too" with sc
   })
 }
 
-test "a sheet that can't be read is exit 2" with scenarios {
-  with_files([deck("Mina", banks)], () => {
+test "a sheet that can't be read is exit 2, even if a deck has a mistake" with scenarios {
+  with_files([deck("Mina", each(banks, "pear,,recall,0,,"))], () => {
     expect_refused(run_import("--joins joins.csv"), 2, ["joins.csv: no such file or folder"])
+  })
+}
+
+test "a folder with no decks is reported before any mistake in the sheet" with scenarios {
+  with_files([File("decks/.hidden", ""), sheet(",배,,,,")], () => {
+    expect_refused(run_import("--joins joins.csv"), 2, ["decks: it has no decks"])
   })
 }
 
