@@ -1,4 +1,5 @@
-// Lists the reviews that come later than they would have in the old deck.
+// Lists the reviews that come after the day they were wanted. Such a review may still be sooner
+// than it was in the old deck, since a word can be wanted before its old date.
 import time { Date }
 import ./schedules { Policy, Review }
 
@@ -6,10 +7,6 @@ pub data Reason { is_overdue: Bool, passed_full_day: Bool, passed_day_off: Bool 
 pub data Postponement { review: Review, reason: Reason }
 
 pub fn list(reviews: [Review], policy: Policy) -> List<Postponement> {
-  claim every review in reviews {
-    result.any(listed => listed.review == review) == (review.due > review.wanted)
-  }
-
   claim result.map(listed => listed.review) == reviews.filter(review => review.due > review.wanted)
   claim every listed in result { listed.has_true_reason(policy) }
 

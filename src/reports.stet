@@ -1,6 +1,5 @@
 // Writes the import's results as CSV files.
 import csv
-import time
 import ./boxes { Boxes }
 import ./class_decks { ClassDeck }
 import ./decks { Skill }
@@ -63,10 +62,10 @@ fn postponements_csv(deck: ClassDeck, students: [Student]) -> Text {
       sheet.write_row(
         subject(deck, student, review.word) + [
           "{review.box + 1}",
-          review.was_due.map(day => "{day}") else "",
+          review.earliest_due.map(day => "{day}") else "",
           "{review.wanted}",
           "{review.due}",
-          "{time.days_between(review.wanted, review.due)}",
+          "{review.delay_days()}",
           listed.reason.name(),
         ]
       )

@@ -16,12 +16,15 @@ pub data Policy {
 
 pub data Review {
   word: Word,
-  box: Size,       // This counts from 0.
-  was_due: Date?,  // The earliest date on its cards, if any has one.
-  wanted: Date,    // The day that it would have had if nothing put it off.
+  box: Size,            // This counts from 0.
+  earliest_due: Date?,  // The earliest date on its cards, if any has one.
+  wanted: Date,         // The day that it would have had if nothing put it off.
   due: Date,
   missing_skills: List<Skill>,
 }
+
+// How many calendar days the review was put off by.
+pub fn Review.delay_days(self) -> Int { time.days_between(@wanted, @due) }
 
 pub fn schedule(cards: [Card], policy: Policy) -> List<Review> {
   claim if fits_in_calendar(cards, policy) { succeeds }
@@ -49,14 +52,15 @@ pub fn schedule(cards: [Card], policy: Policy) -> List<Review> {
   }
 
   claim if succeeds {
-    every review in result { review.has_true_old_date(cards) }
+    every review in result { review.has_true_earliest_due(cards) }
   }
 
   claim if succeeds {
     every review in result { review.only_waits_for_weaker(result, cards, policy.start) }
   }
 
-  // The words choose their days in turn, in an order that days off have no part in.
+  // The last two claims serve `days_off_only_delay`. The words choose their days in turn, in an
+  // order that days off have no part in.
   claim if succeeds {
     follows_queue(result, queue_words(cards, policy.start), policy.start)
       and result.size == queue_words(cards, policy.start).size
@@ -101,7 +105,7 @@ pub fn schedule(cards: [Card], policy: Policy) -> List<Review> {
     reviews.push(Review {
       word: entry.key,
       box: policy.boxes.earned_box(entry.value.weakest_days),
-      was_due: entry.value.earliest_due,
+      earliest_due: entry.value.earliest_due,
       wanted,
       due: calendar.book(max(wanted, policy.start)),
       missing_skills: entry.value.missing_skills,
@@ -145,33 +149,12 @@ pub spec fn is_within_limit(reviews: [Review], limit: Int) -> Bool {
 }
 
 // The review is neither early nor in the past, and it isn't put off past an open day that has room
-// for it.
+// for it. This goes by the finished schedule, so it still holds once the reviews have been sorted.
 pub spec fn Review.is_on_first_free_day(self, reviews: [Review], policy: Policy) -> Bool {
   max(@wanted, policy.start) <= @due and every day: Date {
     if max(@wanted, policy.start) <= day < @due {
       policy.days_off.has(day) or load(reviews, day) == policy.daily_limit
     }
-  }
-}
-
-spec fn follows_queue(reviews: [Review], queue: [MapEntry<Word, Standing>], start: Date) -> Bool {
-  reviews.size <= queue.size and every at, review in reviews {
-    review.word == queue[at].key and review.wanted == queue[at].value.wanted_day(start)
-  }
-}
-
-spec fn has_room(reviews: [Review], day: Date, policy: Policy) -> Bool {
-  not policy.days_off.has(day) and load(reviews, day) < policy.daily_limit
-}
-
-// Each review has the first day that those before it left room on.
-spec fn are_booked_in_turn(reviews: [Review], policy: Policy) -> Bool {
-  every at, review in reviews { review.takes_first_room(reviews[..at], policy) }
-}
-
-spec fn Review.takes_first_room(self, earlier: [Review], policy: Policy) -> Bool {
-  max(@wanted, policy.start) <= @due and has_room(earlier, @due, policy) and every day: Date {
-    if max(@wanted, policy.start) <= day < @due { not has_room(earlier, day, policy) }
   }
 }
 
@@ -226,15 +209,18 @@ pub spec fn Review.is_wanted_when_needed(self, cards: [Card], start: Date) -> Bo
     }
 }
 
-// The old date is that of one of the word's cards, and none of them has an earlier one. It's only
+// The date is that of one of the word's cards, and none of them has an earlier one. It's only
 // missing if they all lack a date.
-pub spec fn Review.has_true_old_date(self, cards: [Card]) -> Bool {
-  any card in cards { card.word == @word and card.due == @was_due } and every card in cards {
+pub spec fn Review.has_true_earliest_due(self, cards: [Card]) -> Bool {
+  any card in cards { card.word == @word and card.due == @earliest_due } and every card in cards {
     if card.word == @word and card.due is some(due) {
-      @was_due is some(earliest) and earliest <= due
+      @earliest_due is some(earliest) and earliest <= due
     }
   }
 }
+
+// The rest of this file is the proof about days off. It compares two schedules turn by turn, so its
+// terms describe the reviews in the order in which they were booked.
 
 // Compared with an academy that's always open, no word changes its box or comes up sooner, even by
 // taking a place that another word has left.
@@ -280,4 +266,28 @@ proof fn open_days_fill_sooner(
   if turns > 0 {
     open_days_fill_sooner(reviews, usual, policy, always_open, turns - 1)
   }
+}
+
+// The reviews are for the queue's words, in its order, and are wanted on their days.
+spec fn follows_queue(reviews: [Review], queue: [MapEntry<Word, Standing>], start: Date) -> Bool {
+  reviews.size <= queue.size and every at, review in reviews {
+    review.word == queue[at].key and review.wanted == queue[at].value.wanted_day(start)
+  }
+}
+
+// Each review has the first day that those before it left room on.
+spec fn are_booked_in_turn(reviews: [Review], policy: Policy) -> Bool {
+  every at, review in reviews { review.takes_first_room(reviews[..at], policy) }
+}
+
+// `is_on_first_free_day` only says that the days which a review passed were full in the end. The
+// proof needs to know which days had room at the review's own turn.
+spec fn Review.takes_first_room(self, earlier: [Review], policy: Policy) -> Bool {
+  max(@wanted, policy.start) <= @due and has_room(earlier, @due, policy) and every day: Date {
+    if max(@wanted, policy.start) <= day < @due { not has_room(earlier, day, policy) }
+  }
+}
+
+spec fn has_room(reviews: [Review], day: Date, policy: Policy) -> Bool {
+  not policy.days_off.has(day) and load(reviews, day) < policy.daily_limit
 }

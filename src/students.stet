@@ -68,7 +68,7 @@ pub fn Student.new(name: Str, cards: [Card], policy: Policy) -> Student {
     every review in result.reviews {
       any card in cards {
         card.word == review.word
-          and (card.due is some(was_due) and was_due <= review.due
+          and (card.due is some(card_due) and card_due <= review.due
             or card.earned_days <= time.days_between(policy.start, review.due))
       }
     }
@@ -78,7 +78,7 @@ pub fn Student.new(name: Str, cards: [Card], policy: Policy) -> Student {
   claim if succeeds {
     every card in cards {
       every review in result.reviews {
-        if review.word == card.word and card.due is some(was_due) and was_due < review.due {
+        if review.word == card.word and card.due is some(card_due) and card_due < review.due {
           result.postponements.any(listed => listed.review == review)
         }
       }
@@ -95,9 +95,9 @@ pub fn Student.new(name: Str, cards: [Card], policy: Policy) -> Student {
     every listed in result.postponements { listed.has_true_reason(policy) }
   }
 
-  // A teacher can find each listed old date in the student's deck.
+  // A teacher can find each listed `earliest_due` in the student's deck.
   claim if succeeds {
-    every listed in result.postponements { listed.review.has_true_old_date(cards) }
+    every listed in result.postponements { listed.review.has_true_earliest_due(cards) }
   }
 
   reviews = schedules.schedule(cards, policy).sorted_by(review => review.word)

@@ -1,6 +1,5 @@
 // Says in a few lines what an import did, and what a teacher may want to look into.
 import printf
-import time
 import ./boxes { Boxes }
 import ./class_decks { ClassDeck }
 import ./folders { StudentDeck }
@@ -14,7 +13,7 @@ pub fn summarize(
   has_sheet: Bool,
 ) -> Text {
   reviews = students.flat_map(student => student.reviews)
-  longest_delay = reviews.map(review => time.days_between(review.wanted, review.due)).max() else 0
+  longest_delay = reviews.map(review => review.delay_days()).max() else 0
   var summary = """
     Students: {students.size}
     Words in the class deck: {deck.entries.size}
