@@ -3,11 +3,31 @@ import server/scenarios { read_file, run_command, write_file }
 import ../fixtures { lost_hangul, lost_to_formula }
 import ./harness {
   File, JoinCounts, Summary, deck, expect_imported, expect_refused, expect_same_files, rows_of,
-  run_import, with_files,
+  run_import, sample_decks, with_files,
 }
 
 fn sheet(rows: Str, path: Str = "joins.csv") -> File {
   File(path, "word,meaning,students,meanings,to_word,to_meaning\n{rows}")
+}
+
+test "joining harbour to harbor in the sample makes one word that both students have"
+    with scenarios {
+  with_files(sample_decks() + [sheet("harbour,항구,1,1,harbor,\n")], () => {
+    expect_imported(run_import("--joins joins.csv", limit: 2), Summary {
+      students: 2,
+      words: 4,
+      shared_spellings: 1,
+      reviews: 6,
+      lacking_a_skill: 2,
+      postponed: 2,
+      longest_delay: 3,
+      lost_hints: 3,
+      joins: JoinCounts { joined: 1, unused: 0 },
+    })
+
+    expect rows_of("deck")
+      == ["1,bank,둑,1", "2,bank,은행,2", "3,harbor,항구,2", "4,seagull,갈매기,1"]
+  })
 }
 
 test "a joined word has one box, from its weakest card, and all its hints" with scenarios {

@@ -10,10 +10,10 @@ test "the sample decks give the expected summary and progress" with scenarios {
   with_files(sample_decks(), () => {
     expect_imported(run_import(limit: 2), Summary {
       students: 2,
-      words: 4,
+      words: 5,
       shared_spellings: 1,
-      reviews: 5,
-      lacking_a_skill: 1,
+      reviews: 6,
+      lacking_a_skill: 2,
       postponed: 2,
       longest_delay: 3,
       lost_hints: 3,
@@ -26,7 +26,8 @@ test "the sample decks give the expected summary and progress" with scenarios {
       "민지,2,bank,은행,3,7,2027-03-02,",
       "민지,3,harbor,항구,5,30,2027-03-03,",
       "준호,2,bank,은행,1,1,2027-03-02,",
-      "준호,4,seagull,갈매기,4,14,2027-03-08,listening",
+      "준호,4,harbour,항구,3,7,2027-03-05,listening reading",
+      "준호,5,seagull,갈매기,4,14,2027-03-08,listening",
     ]
   })
 }
