@@ -29,6 +29,9 @@ Options is cli.Cli {
 
 // Each value is checked by its own type. The rules here are about all the uses of an option.
 pub fn read() -> Options {
+  // A `where` on Options would need its own copy of the message.
+  claim if succeeds { DaysOff.union(result.days_off).leaves_a_weekday_open() }
+
   options = cli.read<Options>("classboxes")
   if not DaysOff.union(options.days_off).leaves_a_weekday_open() {
     fail cli.invalid("classboxes", "--days-off {days_off_rule}")
