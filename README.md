@@ -51,7 +51,7 @@ It also writes five files in `results`.
 | `joins.csv` | a teacher | wording of a word, to be joined to another if need be |
 
 This is `results/progress.csv`. 민지's cards for `bank`, meaning `은행`, earned 21, 60 and 8 days, so that
-word is in the 7-day box. Her `harbor` waits a day, since March 2 already has two reviews.
+word is in the 7-day box. The word `harbor` waits a day, since March 2 already has two reviews.
 
     student,word_id,word,meaning,box,interval_days,due,missing_skills
     민지,1,bank,둑,1,1,2027-03-02,
@@ -114,7 +114,8 @@ Joined cards are one word, with one box from the weakest of them, one review and
 ## Limits
 - A wrong year in the start or a holiday is taken as it is.
 - A deck that was cut short at the end of a row, or inside an unquoted last cell, can look complete
-  and be accepted. A stray copy of a deck, such as `Jun (1).csv`, becomes another student.
+  and be accepted, without its later cards.
+- A stray copy of a deck, such as `Jun (1).csv`, becomes another student.
 - Some look-alikes, such as a minus sign for a hyphen, stay separate until they're joined.
 - A join's target needn't be on any card, so a mistyped one makes a new word.
 - Some garbled text goes unnoticed, as [Damaged files](#damaged-files) explains.
