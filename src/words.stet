@@ -50,8 +50,9 @@ fn plain_tildes(text: Str) -> Text {
 pub proof fn meanings_match_as_seen(spelling: Str, meaning: Str, other: Str) {
   claim (Word(spelling, meaning) == Word(spelling, other)) == look_alike(meaning, other)
 
+  // The claim of `Word.new` is about code points, and those determine a text.
   unicode.utf8_round_trips_text(Word(spelling, meaning).meaning)
-  unicode.utf8_round_trips_text(Word(spelling, other).meaning)
+  unicode.utf8_round_trips_text(Word(spelling, other).meaning)  // The same goes for the other.
 }
 
 // Both have the same visible characters and gaps, or ones that Unicode calls equivalent, apart from
